@@ -1,0 +1,147 @@
+// The stripes along the front, and the rule by which one splits or ends.
+import shading { random }
+import ./mold { Solid }
+
+// Widths are counted in ticks, so that they always add up to exactly the mold's width.
+pub const ticks_per_lane = 16_384
+pub const span = mold.lanes * ticks_per_lane
+
+// A stripe at a comfortable spacing has a hunger of about 1.0. Above `starving` it splits. Below
+// `crowded` it gives way to its neighbors, and it ends once it has been squeezed to a sliver.
+pub const starving = 1.9
+pub const crowded = 0.4
+pub const sliver = ticks_per_lane / 6
+pub const narrowest_split = 3 * ticks_per_lane
+
+// A fork's branches start hungry, which gives them time to push their neighbors aside. Two stripes
+// that have just joined start well fed, which gives them time to narrow.
+const hunger_after_fork = 1.4
+const hunger_after_join = 0.7
+
+// `vigor` is near 1.0, and says how hard the stripe pushes for room. If they were all alike, they'd
+// all be the same width, and would all split at once.
+pub data Stripe { solid: Solid, width: Size, hunger: F64, vigor: F64 }
+
+pub type Fate = carries_on | splits | ends
+
+// A stripe's fate depends on nothing but its own width and hunger.
+pub fn Stripe.fate(self) -> Fate {
+  claim (result == :splits) == (@hunger > starving and @width >= narrowest_split)
+  claim (result == :ends) == (@hunger < crowded and @width <= sliver)
+
+  if @hunger > starving and @width >= narrowest_split { return :splits }
+  if @hunger < crowded and @width <= sliver { :ends } else { :carries_on }
+}
+
+// They're listed from the wall at y = 0 to the other.
+pub type Stripes { pub readonly all: List<Stripe> }
+  // The two solids alternate, and fill the front from wall to wall.
+  claim every index in 1..@all.size { @all[index - 1].solid != @all[index].solid }
+  claim @all.sum(width_of) == span
+
+  // Nothing but its fate can add a stripe, remove one, or change what it's made of.
+  claim every method except [settle] {
+    @all.size == (old @all).size
+      and every index in 0..@all.size { @all[index].solid == (old @all)[index].solid }
+  }
+
+fn width_of(stripe: Stripe) -> Int { stripe.width }
+
+const first_stripe_count = 80
+
+pub fn Stripes.new(seed: u32) -> Stripes {
+  var all = List<Stripe>(), filled = 0
+  for index in 0..first_stripe_count {
+    invariant all.size == index and all.sum(width_of) == filled
+    invariant filled == span * index / first_stripe_count
+    invariant every earlier in 0..index { (all[earlier].solid == :silver) == (earlier % 2 == 0) }
+
+    width = span * (index + 1) / first_stripe_count - filled
+    solid = if index % 2 == 0 { Solid.silver } else { :copper }
+    all.push(Stripe { solid, width, hunger: 1.0, vigor: random_vigor(Int(seed) * 100 + index) })
+    filled += width
+  }
+
+  Stripes { all }
+}
+
+fn random_vigor(seed: Int) -> F64 { 0.86 + 0.28 * F64(random(seed)) }
+
+// Moves the edge between a stripe and the next, as far as they have room for.
+pub fn Stripes.move_edge(edit self, index: Size, ticks: Int) {
+  require index + 1 < @all.size
+  claim every other in 0..@all.size { identical(@all[other].hunger, (old @all)[other].hunger) }
+
+  moved = ticks.clamp(-@all[index].width, @all[index + 1].width)
+  @all[index].width += moved
+  @all[index + 1].width -= moved
+}
+
+pub fn Stripes.set_hunger(edit self, index: Size, hunger: F64) {
+  require index < @all.size
+  claim identical(@all[index], Stripe { ..(old @all)[index], hunger })
+  claim every other in 0..@all.size { other == index or identical(@all[other], (old @all)[other]) }
+
+  @all[index].hunger = hunger
+}
+
+// Lets one stripe meet its fate.
+pub fn Stripes.settle(edit self, index: Size) -> Fate {
+  require index < @all.size
+  spec was = old @all
+  claim result == was[index].fate()
+  claim match result {
+    :carries_on => identical(@all, was)
+    :splits => is_fork(was, @all, index)
+    :ends => is_ending(was, @all, index)
+  }
+
+  fate = @all[index].fate()
+  match fate {
+    :carries_on => {}
+    :splits => split(edit @all, index)
+    :ends => remove(edit @all, index)
+  }
+
+  fate
+}
+
+// One stripe has become three, of which the outer two are its own solid. No other has changed.
+spec fn is_fork(was: [Stripe], now: [Stripe], index: Int) -> Bool {
+  now.size == was.size + 2
+    and now[index].solid == was[index].solid == now[index + 2].solid
+    and (every before in 0..index { identical(now[before], was[before]) })
+    and (every after in (index + 1)..was.size { identical(now[after + 2], was[after]) })
+}
+
+// One stripe has gone, and its neighbors have joined. No stripe beyond them has changed.
+spec fn is_ending(was: [Stripe], now: [Stripe], index: Int) -> Bool {
+  lost = if 0 < index < was.size - 1 { 2 } else { 1 }
+  now.size == was.size - lost
+    and (every before in 0..(index - 1) { identical(now[before], was[before]) })
+    and (every after in (index + 2)..was.size { identical(now[after - lost], was[after]) })
+}
+
+// A bud of the other solid takes root in the starved middle.
+fn split(edit all: List<Stripe>, index: Size) {
+  Stripe { solid, width, .. } = all[index]
+  branch = width * 31 / 64
+  all[index] = newborn(solid, branch, width)
+  all.insert(index + 1, newborn(solid.other(), width - 2 * branch, width + 1))
+  all.insert(index + 2, newborn(solid, branch, width + 2))
+}
+
+fn newborn(solid: Solid, width: Size, seed: Int) -> Stripe {
+  Stripe { solid, width, hunger: hunger_after_fork, vigor: random_vigor(seed) }
+}
+
+// The neighbors are of one solid, so they close over the gap and go on as one stripe.
+fn remove(edit all: List<Stripe>, index: Size) {
+  gap = all.remove(index).width
+  heir = max(index - 1, 0)
+  all[heir].width += gap
+  if 0 < index < all.size {
+    all[heir].width += all.remove(index).width
+    all[heir].hunger = hunger_after_join
+  }
+}

@@ -1,0 +1,49 @@
+fn solids_near(stripes: Stripes, index: Int) -> List<Solid> {
+  stripes.all[(index - 1)..(index + 4)].map(stripe => stripe.solid)
+}
+
+// Squeezes a stripe flat, by moving whichever of its edges isn't a wall.
+fn squeeze(edit stripes: Stripes, index: Size) {
+  if index == 0 { stripes.move_edge(0, -span) } else { stripes.move_edge(index - 1, span) }
+}
+
+test "a starving stripe splits around a thin bud of the other solid" {
+  var stripes = Stripes(1)
+  width = stripes.all[10].width
+  stripes.set_hunger(10, 2.0)
+  expect stripes.settle(10) == :splits
+  expect stripes.all.size == 82
+  expect solids_near(stripes, 10) == [:copper, :silver, :copper, :silver, :copper]
+  expect stripes.all[10].width == stripes.all[12].width > 10 * stripes.all[11].width
+  expect stripes.all[10..13].sum(width_of) == width
+}
+
+test "a new bud isn't squeezed out before it has had time to grow" {
+  var stripes = Stripes(1)
+  stripes.set_hunger(10, 2.0)
+  _ = stripes.settle(10)
+  squeeze(edit stripes, 11)
+  expect stripes.settle(11) == :carries_on
+}
+
+test "a crowded stripe ends only once it's a sliver, and its neighbors join" {
+  var stripes = Stripes(1)
+  width = stripes.all[9..12].sum(width_of)
+  stripes.set_hunger(10, 0.3)
+  expect stripes.settle(10) == :carries_on
+
+  squeeze(edit stripes, 10)
+  expect stripes.settle(10) == :ends
+  expect stripes.all.size == 78
+  expect stripes.all[9].solid == :copper and stripes.all[9].width == width
+}
+
+test "a stripe can be squeezed out against either wall" {
+  index = each(0, 79)
+  var stripes = Stripes(1)
+  stripes.set_hunger(index, 0.3)
+  squeeze(edit stripes, index)
+  expect stripes.settle(index) == :ends
+  expect stripes.all.size == 79
+  expect stripes.all[0].solid == if index == 0 { Solid.copper } else { :silver }
+}
