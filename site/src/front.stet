@@ -31,16 +31,16 @@ pub type Front {
 
 pub fn Front.new() -> Front { Front {} }
 
-pub fn Front.reach_at(self, y: F64) -> F64 { between_lanes(y, lane => @reach[lane]) }
+pub fn Front.reach_at(self, tick: Int) -> F64 { between_lanes(tick, lane => @reach[lane]) }
 
-pub fn Front.advance_at(self, y: F64) -> F64 { between_lanes(y, lane => @advance[lane]) }
+pub fn Front.advance_at(self, tick: Int) -> F64 { between_lanes(tick, lane => @advance[lane]) }
 
 // How many columns farther ahead the front is with each lane.
 pub fn Front.slope(self, lane: Lane) -> F64 {
   (@reach[nearest_lane(lane + 1)] - @reach[nearest_lane(lane - 1)]) / 2.0
 }
 
-pub fn Front.slope_at(self, y: F64) -> F64 { between_lanes(y, lane => @slope(lane)) }
+pub fn Front.slope_at(self, tick: Int) -> F64 { between_lanes(tick, lane => @slope(lane)) }
 
 // The length of front that crosses one lane at this slope.
 pub fn stretch(slope: F64) -> F64 { (1.0 + slope * slope).sqrt() }
@@ -63,7 +63,7 @@ pub fn Front.step(edit self, wanted_pull: F64, hand: Hand?) {
 // The speed that a hand adds to the lanes that are right under it.
 fn Front.tug(self, hand: Hand) -> F64 {
   goal = @furnace + hand.lead.clamp(-longest_lead, longest_lead)
-  ((goal - @reach_at(hand.y)) * 0.02).clamp(-1.5, 1.2)
+  ((goal - @reach_at(mold.to_ticks(hand.y))) * 0.02).clamp(-1.5, 1.2)
 }
 
 // Each lane is drawn toward its neighbors. The far ones round off a bend, and the near ones keep

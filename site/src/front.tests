@@ -20,8 +20,8 @@ test "a hand bends the front toward itself, and it straightens when it's let go"
   lead = each(100.0, -100.0)
   var front = Front()
   run(edit front, 600, usual_pull, Hand { y: 150.0, lead })
-  expect 0.85 < (front.reach_at(150.0) - front.furnace) / lead < 1.0
-  expect (front.reach_at(480.0) - front.furnace).abs() < 5.0
+  expect 0.85 < (front.reach[150] - front.furnace) / lead < 1.0
+  expect (front.reach[480] - front.furnace).abs() < 5.0
 
   run(edit front, 2000, usual_pull, none)
   expect front.reach.all(reach => reach.is_near(front.furnace, 6.0))

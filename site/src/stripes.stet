@@ -1,10 +1,6 @@
 // The stripes along the front, and the rule by which one splits or ends.
 import shading { random }
-import ./mold { Solid }
-
-// Widths are counted in ticks, so that they always add up to exactly the mold's width.
-pub const ticks_per_lane = 16_384
-pub const span = mold.lanes * ticks_per_lane
+import ./mold { Solid, span, ticks_per_lane }
 
 // A stripe at a comfortable spacing has a hunger of about 1.0. Above `starving` it splits. Below
 // `crowded` it gives way to its neighbors, and it ends once it has been squeezed to a sliver.
@@ -18,8 +14,8 @@ pub const narrowest_split = 3 * ticks_per_lane
 const hunger_after_fork = 1.4
 const hunger_after_join = 0.7
 
-// `vigor` is near 1.0, and says how hard the stripe pushes for room. If they were all alike, they'd
-// all be the same width, and would all split at once.
+// `width` is in ticks. `vigor` is near 1.0, and says how hard the stripe pushes for room. If they
+// were all alike, they'd all be the same width, and would all split at once.
 pub data Stripe { solid: Solid, width: Size, hunger: F64, vigor: F64 }
 
 pub type Fate = carries_on | splits | ends

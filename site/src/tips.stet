@@ -1,0 +1,111 @@
+// What happens at the tip of a stripe: how hungry it gets, and how it jostles with its neighbors.
+import ./front { Front, stretch }
+import ./melt { Melt, depth }
+import ./mold { Lane, Solid, between_lanes, from_ticks, span, ticks_per_lane }
+import ./stripes { Stripe, crowded }
+
+// A tip's starvation times its spacing, at the spacing that suits it. Both grow with its width, and
+// starvation grows with speed too, so a faster front is comfortable with finer stripes.
+const comfortable_strain = 0.55
+const greatest_hunger = 3.5
+
+// Hunger follows the liquid with a lag of about this many columns.
+const memory = 50.0
+
+// `top` is the tick at which the stripe begins.
+pub data Tip { stripe: Stripe, top: Size }
+
+pub fn all(stripes: [Stripe]) -> List<Tip> {
+  claim result.size == stripes.size
+  claim every index in 0..stripes.size {
+    identical(result[index].stripe, stripes[index])
+      and result[index].top == stripes[..index].sum(stripe => stripe.width)
+  }
+
+  var tips = List<Tip>(), top = 0
+  for stripe in stripes {
+    tips.push(Tip { stripe, top })
+    top += stripe.width
+  }
+
+  tips
+}
+
+pub fn Tip.bottom(self) -> Int { @top + @stripe.width }
+
+// A wall acts as a mirror, so a stripe that touches one is half of a stripe that's twice as wide.
+// This gives the edges and the middle of that whole stripe, reflected back into the mold.
+fn Tip.landmarks(self) -> (Int, Int, Int) {
+  if @top == 0 { return (@bottom(), 0, @bottom()) }
+  if @bottom() == span { return (@top, span, @top) }
+  (@top, @top + @stripe.width / 2, @bottom())
+}
+
+pub fn Tip.middle(self) -> Int { @landmarks().1 }
+
+// The tip's whole width, measured along the front.
+fn Tip.spacing(self, front: Front) -> F64 {
+  (top, middle, bottom) = @landmarks()
+  from_ticks((middle - top).abs() + (bottom - middle).abs()) * stretch(front.slope_at(middle))
+}
+
+// ## Hunger
+
+// How much less of a solid's own ingredient the liquid has at this tick than fresh melt has.
+fn shortage(melt: Melt, solid: Solid, tick: Int) -> F64 {
+  excess_copper = between_lanes(tick, lane => melt.excess_copper(lane, 0))
+  if solid == :silver { excess_copper } else { -excess_copper }
+}
+
+// A stripe's edges are fed by what its neighbors reject. This is how much worse off its middle is.
+fn Tip.starvation(self, melt: Melt) -> F64 {
+  (top, middle, bottom) = @landmarks()
+  at_edges = shortage(melt, @stripe.solid, top) + shortage(melt, @stripe.solid, bottom)
+  shortage(melt, @stripe.solid, middle) - at_edges / 2.0
+}
+
+// The stripe's hunger after the front's latest step.
+pub fn Tip.next_hunger(self, melt: Melt, front: Front) -> F64 {
+  felt = (@starvation(melt) * @spacing(front) / comfortable_strain).clamp(0.0, greatest_hunger)
+  grown = front.advance_at(@middle()) / stretch(front.slope_at(@middle()))
+  @stripe.hunger + (felt - @stripe.hunger) * grown / memory
+}
+
+spec fn touches(tip: Tip, lane: Lane) -> Bool {
+  tip.top - 2 * ticks_per_lane <= lane * ticks_per_lane <= tip.bottom() + ticks_per_lane
+}
+
+// Nothing matters to a tip's hunger but the liquid and the front in the lanes that it touches.
+pub proof fn hunger_is_local(tip: Tip, melt: Melt, front: Front, melt_2: Melt, front_2: Front) {
+  require every lane: Lane {
+    if touches(tip, lane) {
+      melt.cells[lane * depth] == melt_2.cells[lane * depth]
+        and identical(front.advance[lane], front_2.advance[lane])
+        and identical(front.slope(lane), front_2.slope(lane))
+    }
+  }
+
+  require tip.bottom() <= span
+  claim identical(tip.next_hunger(melt, front), tip.next_hunger(melt_2, front_2))
+}
+
+// ## Jostling
+
+// How hard a tip pushes its edges outward. A narrow one pushes harder than a wide one, which evens
+// out the spacing. But a crowded tip is too sharply curved to keep up, and its push collapses.
+fn Tip.push(self, front: Front) -> F64 {
+  health = min(@stripe.hunger / crowded, 1.0).powi(8) + 1e-9
+  @stripe.vigor * health / (@spacing(front) + 2.0)
+}
+
+// How many ticks the edge between two tips moved toward the lower one in the front's latest step.
+// An edge grows at right angles to the front, so stripes fan out over a bulge and crowd into a
+// hollow. It also leans away from the tip that pushes harder, or that has more to feed on.
+pub fn edge_shift(upper: Tip, lower: Tip, melt: Melt, front: Front) -> Int {
+  (down, up) = (upper.push(front), lower.push(front))
+  lean = 1.6 * (down - up) / (down + up) - 2.0 * shortage(melt, upper.stripe.solid, lower.top)
+  slope = front.slope_at(lower.top)
+  mold.to_ticks(
+    front.advance_at(lower.top) * (lean.clamp(-1.0, 1.0) - slope) / (1.0 + slope * slope)
+  )
+}

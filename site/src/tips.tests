@@ -1,0 +1,49 @@
+import ./front { Hand }
+
+fn tip_over(solid: Solid, from: Lane, to: Lane, hunger: F64 = 1.0) -> Tip {
+  stripe = Stripe { solid, width: (to - from) * ticks_per_lane, hunger, vigor: 1.0 }
+  Tip { stripe, top: from * ticks_per_lane }
+}
+
+fn moving_front(hand: Hand? = none) -> Front {
+  var moving = Front()
+  for _ in 0..100 { moving.step(0.5, hand) }
+  moving
+}
+
+// A melt that has been left rich in copper around one lane.
+fn short_of_silver(around: Lane) -> Melt {
+  var liquid = Melt()
+  for lane in (around - 1)..=around { liquid.freeze(lane, :silver, 8000) }
+  liquid
+}
+
+test "a tip gets hungrier only if its own middle is short of its own ingredient" {
+  (liquid, moving) = (short_of_silver(105), moving_front())
+  expect tip_over(:silver, 100, 110).next_hunger(liquid, moving) > 1.0
+  expect tip_over(:copper, 100, 110).next_hunger(liquid, moving) < 1.0
+  expect tip_over(:silver, 110, 120).next_hunger(liquid, moving) < 1.0
+}
+
+test "a stripe at a wall counts as half of one that's twice as wide" {
+  expect tip_over(:silver, 0, 3).spacing(Front()) == 6.0
+  expect tip_over(:silver, 1, 4).spacing(Front()) == 3.0
+}
+
+test "a narrow tip pushes a wide one back, unless it's crowded" {
+  (wide, moving) = (tip_over(:copper, 104, 112), moving_front())
+  expect edge_shift(tip_over(:silver, 100, 104), wide, Melt(), moving) > 0
+  expect edge_shift(tip_over(:silver, 100, 104, hunger: 0.3), wide, Melt(), moving) < 0
+}
+
+test "an edge moves away from the solid that has more to feed on" {
+  (silver, copper) = (tip_over(:silver, 100, 106), tip_over(:copper, 106, 112))
+  expect edge_shift(silver, copper, Melt(), moving_front()) == 0
+  expect edge_shift(silver, copper, short_of_silver(106), moving_front()) < 0
+}
+
+test "edges fan out from a bulge" {
+  bent = moving_front(Hand { y: 256.0, lead: 100.0 })
+  expect edge_shift(tip_over(:silver, 194, 200), tip_over(:copper, 200, 206), Melt(), bent) < -500
+  expect edge_shift(tip_over(:silver, 304, 310), tip_over(:copper, 310, 316), Melt(), bent) > 500
+}
