@@ -49,6 +49,13 @@ fn Tip.spacing(self, front: Front) -> F64 {
   from_ticks((middle - top).abs() + (bottom - middle).abs()) * stretch(front.slope_at(middle))
 }
 
+// How far a tick is from the nearer edge, not counting a wall. It's negative in a silver stripe.
+pub fn Tip.inset_at(self, tick: Int) -> F64 {
+  from_top = if @top == 0 { span } else { tick - @top }
+  from_bottom = if @bottom() == span { span } else { @bottom() - tick }
+  from_ticks(min(from_top, from_bottom)) * (if @stripe.solid == :copper { 1.0 } else { -1.0 })
+}
+
 // ## Hunger
 
 // How much less of a solid's own ingredient the liquid has at this tick than fresh melt has.

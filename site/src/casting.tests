@@ -1,0 +1,86 @@
+import ./front { fastest_pull, slowest_pull, usual_pull }
+
+fn run(edit casting: Casting, steps: Int, pull: F64, hand: Hand? = none) {
+  for _ in 0..steps { casting.step(pull, hand) }
+}
+
+test "a steady pull leaves no forks or endings" {
+  var casting = Casting(each(u32(1), 2, 3))
+  run(edit casting, 800, usual_pull)
+  expect casting.marks.is_empty() and casting.stripes.all.size == 80
+}
+
+test "a faster pull splits the stripes, and they then settle down" {
+  var casting = Casting(1)
+  run(edit casting, 500, fastest_pull)
+  expect casting.stripes.all.size > 100 and casting.forks > 10
+
+  settled = casting.marks.size
+  run(edit casting, 400, fastest_pull)
+  expect casting.marks.size == settled
+}
+
+test "a slower pull squeezes stripes out" {
+  var casting = Casting(1)
+  run(edit casting, 1200, slowest_pull)
+  expect casting.stripes.all.size < 60 and casting.endings > 10
+}
+
+test "a bulge makes forks under the hand, and a hollow makes endings" {
+  (lead, fate) = each((120.0, Fate.splits), (-120.0, Fate.ends))
+  var casting = Casting(1)
+  run(edit casting, 600, usual_pull, Hand { y: 150.0, lead })
+  near = casting.marks.filter(mark => (mark.y - 150.0).abs() < 50.0)
+  expect near.count(mark => mark.fate == fate) > max(8, near.size * 2 / 3)
+
+  // A bend borrows room from the rest of the front, so anything far from it is of the other kind.
+  expect casting.marks.all(mark => mark.y < 300.0 or mark.fate != fate)
+}
+
+// The area of the strip that's drawn as copper, and its whole area.
+fn drawn_areas(casting: Casting) -> (F64, F64) {
+  var copper = 0.0, whole = 0.0
+  for lane in 0..lanes {
+    for column in 0..casting.strip.lengths[lane] {
+      frozen = casting.strip.at(lane, column) else panic("the strip is short enough to remember")
+      copper += (0.5 + strip.inset_of(frozen)).clamp(0.0, 1.0)
+      whole += 1.0
+    }
+  }
+
+  (copper, whole)
+}
+
+fn area_of(solid: melt.Amounts) -> F64 { F64(solid.silver + solid.copper) / 8192.0 }
+
+test "the strip shows as much of each solid as the melt has counted" {
+  var casting = Casting(1)
+  run(edit casting, 500, 0.8, Hand { y: 100.0, lead: 150.0 })
+  (copper, whole) = drawn_areas(casting)
+  expect (area_of(casting.melt.in_copper_solid) / copper).is_near(1.0, 0.005)
+  expect (area_of(casting.melt.in_silver_solid) / (whole - copper)).is_near(1.0, 0.005)
+}
+
+test "the newest cells are of the stripes that are at the front" {
+  var casting = Casting(1)
+  run(edit casting, 200, usual_pull)
+  for tip in tips.all(casting.stripes.all) {
+    frozen = casting.strip.at(min(tip.middle() / ticks_per_lane, 511), 99) else panic("it's liquid")
+    expect (strip.inset_of(frozen) > 0.0) == (tip.stripe.solid == :copper)
+    expect strip.speed_of(frozen).is_near(usual_pull, 0.01)
+  }
+}
+
+data Move { pull: u8, y: u8, lead: i8, is_held: Bool }
+type Moves = List<Move> where it.size <= 6
+
+test "however it's handled, the front keeps a sane number of stripes" (seed: u32, moves: Moves) {
+  set_time_limit(120s)
+  var casting = Casting(seed)
+  for move in moves {
+    hand = Hand { y: F64(move.y) * 2.0, lead: F64(move.lead) * 2.0 }
+    run(edit casting, 60, F64(move.pull) / 150.0, if move.is_held { hand } else { none })
+    expect 20 < casting.stripes.all.size < 260
+    expect casting.stripes.all.all(stripe => 0.0 <= stripe.hunger <= 3.5)
+  }
+}
