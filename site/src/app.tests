@@ -1,0 +1,81 @@
+import test_tabs { BrowserTab, TestColor, css, open_blank_tab, open_tab, wait }
+
+with test_tabs
+
+// In this window a pixel is one lane high and one column wide, and the furnace is at x = 560.
+fn open_page() -> BrowserTab {
+  tab = open_blank_tab()
+  tab.add_gpu()
+  tab.resize(800, 512)
+  tab.set_frame_rate(15)
+  tab.visit("/")
+  pass_time(tab, 200ms)
+  tab
+}
+
+// The GPU is drawn in software, so only the last frames are drawn.
+fn pass_time(tab: BrowserTab, time: Duration) {
+  tab.set_gpu_drawing(false)
+  wait(time)
+  tab.set_gpu_drawing(true)
+  wait(140ms)
+}
+
+fn color(tab: BrowserTab, x: Int, y: Int) -> TestColor {
+  tab.color_at(css("canvas"), F64(x), F64(y))
+}
+
+// The colors down a short line, which crosses two or three stripes.
+fn colors_down(tab: BrowserTab, x: Int, y: Int) -> List<TestColor> {
+  List.filled_by(12, k => color(tab, x, y + 2 * k))
+}
+
+fn is_silver(seen: TestColor) -> Bool { seen.g > 130 and (Int(seen.r) - seen.b).abs() < 45 }
+
+fn is_copper(seen: TestColor) -> Bool { Int(seen.r) > Int(seen.b) + 50 and 25 < seen.g < 140 }
+
+fn shows_stripes(tab: BrowserTab, x: Int, y: Int) -> Bool {
+  colors = colors_down(tab, x, y)
+  colors.count(is_silver) >= 2 and colors.count(is_copper) >= 2
+}
+
+fn shows_melt(tab: BrowserTab, x: Int, y: Int) -> Bool {
+  colors_down(tab, x, y).all(seen => seen.r > 60 and Int(seen.r) > 2 * Int(seen.b))
+}
+
+fn hold_pointer(tab: BrowserTab, x: F64, y: F64) {
+  tab.point_at(css("canvas"), x, y)
+  tab.pointer_down()
+}
+
+test "stripes of both solids grow behind the front, with the melt ahead of it" {
+  set_time_limit(120s)
+  tab = open_page()
+  pass_time(tab, 3s)
+  expect shows_stripes(tab, 500, 200)
+  expect shows_melt(tab, 640, 200)
+}
+
+test "holding the pointer in the melt bends the front out to it" {
+  set_time_limit(120s)
+  tab = open_page()
+  hold_pointer(tab, 760.0, 150.0)
+  pass_time(tab, 5s)
+  expect shows_stripes(tab, 640, 140)
+  expect shows_melt(tab, 640, 400)
+}
+
+test "the strip is still there after the GPU has been lost and found" {
+  set_time_limit(120s)
+  tab = open_page()
+  pass_time(tab, 3s)
+  tab.lose_gpu(missing_for: 1s)
+  pass_time(tab, 3s)
+  expect shows_stripes(tab, 480, 200)
+}
+
+test "a browser without a GPU is told so" {
+  tab = open_tab("/")
+  wait(100ms)
+  expect tab.is_visible("This page needs WebGPU.")
+}
