@@ -2,27 +2,25 @@
 import browser
 import gpu
 import graphics
-import shading { Vec2, vec2 }
 import ./camera { Camera }
 import ./casting { Casting }
+import ./controls
 import ./front { Hand }
 import ./plate { Plate }
 import ./scene
+import ./student
 
 const step_ms = 1000.0 / 60.0
 
 // Frames are limited to this many steps, since a hidden tab gets no frames at all.
 const most_steps = 4.25
 
+// The strip is this long when the page opens, which fills all but the widest windows.
+const head_start_columns = 800.0
+
+var seed = u32(Random.below(1_000_000_000))
 var screen: HTMLCanvasElement? = none
 var has_gpu: Bool? = none
-
-// Where the pointer is held down, from (0, 0) to (1, 1) across the window.
-var held_at: Vec2? = none
-
-fn hold(event: PointerEvent) {
-  @held_at = vec2(F32(event.x / max(event.width, 1.0)), F32(event.y / max(event.height, 1.0)))
-}
 
 // A browser may take its GPU away, as after a long sleep, and then have none for a while.
 task find_gpu {
@@ -41,7 +39,7 @@ task find_gpu {
 task play {
   run while @screen is some(canvas)
 
-  var cast = Casting(1)
+  var cast = student.head_start(@seed, head_start_columns)
   loop {
     _ = await Window.next_frame()
     if @has_gpu == true { await play_until_gpu_is_lost(edit cast, canvas) }
@@ -59,9 +57,12 @@ fn play_until_gpu_is_lost(edit cast: Casting, canvas: HTMLCanvasElement) {
 
     graphics.resize_to_display(canvas)
     lens = Camera(canvas.width, canvas.height)
-    hand = @held_at.map(uv => Hand { y: F64(lens.place(uv).y), lead: F64(lens.place(uv).x) })
     while unspent >= step_ms {
-      cast.step(front.usual_pull, hand)
+      if controls.is_student_working {
+        controls.follow_student(student.pose(@seed, cast.steps).pull)
+      }
+
+      cast.step(controls.pull, hand_on_front(cast, lens))
       unspent -= step_ms
     }
 
@@ -70,16 +71,22 @@ fn play_until_gpu_is_lost(edit cast: Casting, canvas: HTMLCanvasElement) {
   }
 }
 
+fn hand_on_front(cast: Casting, lens: Camera) -> Hand? {
+  if controls.is_student_working { return student.pose(@seed, cast.steps).grip() }
+  place = lens.place(try controls.held_at)
+  Hand { y: F64(place.y), lead: F64(place.x) }
+}
+
 view Page() {
   <main>
     <canvas
       role="img"
       aria-label="Stripes of silver and copper freeze from a glowing melt. Hold the pointer down to bend the front toward it."
       on.mount={@screen = element}
-      on.pointerdown={hold(event)}
-      on.pointermove={if @held_at is not none { hold(event) }}
-      on.pointerup={@held_at = none}
-      on.pointercancel={@held_at = none}
+      on.pointerdown={controls.hold(event)}
+      on.pointermove={if controls.held_at is not none { controls.hold(event) }}
+      on.pointerup={controls.let_go()}
+      on.pointercancel={controls.let_go()}
     ></canvas>
     if @has_gpu == false { <p>"This page needs WebGPU."</p> }
   </main>

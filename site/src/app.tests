@@ -48,30 +48,29 @@ fn hold_pointer(tab: BrowserTab, x: F64, y: F64) {
   tab.pointer_down()
 }
 
-test "stripes of both solids grow behind the front, with the melt ahead of it" {
+test "the page opens on stripes of both solids, with the melt ahead of them" {
   set_time_limit(120s)
   tab = open_page()
-  pass_time(tab, 3s)
-  expect shows_stripes(tab, 500, 200)
-  expect shows_melt(tab, 640, 200)
+  expect shows_stripes(tab, 20, 200) and shows_stripes(tab, 300, 400)
+  expect shows_melt(tab, 780, 200)
 }
 
 test "holding the pointer in the melt bends the front out to it" {
   set_time_limit(120s)
   tab = open_page()
-  hold_pointer(tab, 760.0, 150.0)
+  expect shows_melt(tab, 690, 110)
+  hold_pointer(tab, 780.0, 120.0)
   pass_time(tab, 5s)
-  expect shows_stripes(tab, 640, 140)
-  expect shows_melt(tab, 640, 400)
+  expect shows_stripes(tab, 690, 110)
+  expect shows_melt(tab, 690, 380)
 }
 
 test "the strip is still there after the GPU has been lost and found" {
   set_time_limit(120s)
   tab = open_page()
-  pass_time(tab, 3s)
   tab.lose_gpu(missing_for: 1s)
   pass_time(tab, 3s)
-  expect shows_stripes(tab, 480, 200)
+  expect shows_stripes(tab, 20, 200)
 }
 
 test "a browser without a GPU is told so" {

@@ -19,7 +19,7 @@ pub type Casting {
   pub readonly marks: List<Mark> = [],
   pub readonly forks: Int = 0,
   pub readonly endings: Int = 0,
-  pub readonly steps: Int = 0,
+  pub readonly steps: Size = 0,
 } where insets.size == lanes
 
 pub fn Casting.new(seed: u32) -> Casting {
