@@ -67,7 +67,7 @@ fn play_until_gpu_is_lost(edit cast: Casting, canvas: HTMLCanvasElement) {
     }
 
     on_gpu.catch_up(cast)
-    scene.draw(canvas, on_gpu, lens)
+    scene.draw(canvas, on_gpu, lens, F32(cast.steps) / 60)
   }
 }
 

@@ -34,6 +34,10 @@ fn is_silver(seen: TestColor) -> Bool { seen.g > 130 and (Int(seen.r) - seen.b).
 
 fn is_copper(seen: TestColor) -> Bool { Int(seen.r) > Int(seen.b) + 50 and 25 < seen.g < 140 }
 
+fn is_blue(seen: TestColor) -> Bool { seen.b > 190 and seen.b > seen.r }
+
+fn is_gold(seen: TestColor) -> Bool { seen.r > 220 and seen.g > 120 and seen.b < 90 }
+
 fn shows_stripes(tab: BrowserTab, x: Int, y: Int) -> Bool {
   colors = colors_down(tab, x, y)
   colors.count(is_silver) >= 2 and colors.count(is_copper) >= 2
@@ -63,6 +67,33 @@ test "holding the pointer in the melt bends the front out to it" {
   pass_time(tab, 5s)
   expect shows_stripes(tab, 690, 110)
   expect shows_melt(tab, 690, 380)
+}
+
+// Holding the pointer at the furnace brings the front there.
+test "each tip glows, and has a plume of the ingredient that it rejects" {
+  set_time_limit(120s)
+  tab = open_page()
+  hold_pointer(tab, 560.0, 256.0)
+  pass_time(tab, 8s)
+  tips = colors_down(tab, 551, 244)
+  plumes = colors_down(tab, 563, 244)
+  expect tips.all(seen => seen.r > 190)
+
+  // A hot copper tip is orange and a silver one is nearly white, so the copper one has less blue.
+  behind_blue = tips_behind(tips, plumes, is_blue)
+  behind_gold = tips_behind(tips, plumes, is_gold)
+  expect behind_blue + 40 < behind_gold
+}
+
+// The mean amount of blue in the tips that have a certain plume.
+fn tips_behind(tips: [TestColor], plumes: [TestColor], has_plume: fn(TestColor) -> Bool) -> Int {
+  var blues = List<Int>()
+  for k, plume in plumes {
+    if has_plume(plume) { blues.push(tips[k].b) }
+  }
+
+  expect blues.size >= 2
+  blues.sum() / blues.size
 }
 
 test "the strip is still there after the GPU has been lost and found" {

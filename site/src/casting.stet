@@ -15,7 +15,7 @@ pub type Casting {
   pub readonly stripes: Stripes,
   pub readonly front: Front,
   pub readonly strip: Strip,
-  pub readonly insets: List<F64> = List.filled(lanes, 0.0),
+  insets: List<F64> = List.filled(lanes, 0.0),
   pub readonly marks: List<Mark> = [],
   pub readonly forks: Int = 0,
   pub readonly endings: Int = 0,
@@ -93,12 +93,10 @@ fn pairs_in(area: F64) -> Pairs {
   (area / melt.cell_columns * F64(per_cell)).round().to_int_clamped(0, per_cell)
 }
 
-// Records the tip in each lane whose middle it covers.
 fn Casting.lay_cells(edit self, tip: Tip) {
-  half = ticks_per_lane / 2
-  first = (tip.top - half).ceil_div(ticks_per_lane)
-  for lane in first..(tip.bottom() - half).ceil_div(ticks_per_lane) {
-    inset = tip.inset_at(lane * ticks_per_lane + half) * stretch(@front.slope(lane))
+  (first, end) = tip.own_lanes()
+  for lane in first..end {
+    inset = tip.inset_at(lane * ticks_per_lane + ticks_per_lane / 2) * stretch(@front.slope(lane))
     @extend_lane(lane, inset.clamp(-strip.deepest_inset, strip.deepest_inset))
   }
 }

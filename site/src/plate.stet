@@ -1,40 +1,70 @@
 // The GPU's copy of the casting, which the shaders read. It can be made afresh at any time.
 import gpu
 import graphics { Grid, Sampler, Texture }
-import shading { Rgba, Vec2, vec2 }
+import shading { Rgba, Vec2, mix, vec2 }
 import ./casting { Casting }
-import ./mold { Lane, lanes }
+import ./melt
+import ./mold { lanes }
 import ./strip { kept_columns }
+import ./tips
 
 const strip_size: Vec2 = vec2(F32(kept_columns), F32(lanes))
+pub const liquid_columns: F32 = F32(melt.depth) * F32(melt.cell_columns)
 
-// The front in one lane. `lead` is how far it is ahead of the furnace.
-pub data Shore { lead: F32 = 0.0, slope: F32 = 0.0 }
+// The front in one lane. `lead` is how far it is ahead of the furnace, and `hunger` is that of the
+// stripe that's there.
+pub data Shore { lead: F32 = 0.0, slope: F32 = 0.0, hunger: F32 = 0.0 }
 pub Shore is vector
 
 // `frozen` wraps around as the strip does, and `scroll` is the furnace's column in it. `copied`
-// says how much of each lane it has been given.
-pub type Plate { frozen: Texture, copied: List<Size>, scroll: F32 = 0.0, shores: Grid<Shore> }
+// says how much of each lane it has been given. `liquid` has each cell's excess of copper.
+pub type Plate {
+  frozen: Texture,
+  copied: List<Size>,
+  shores: Grid<Shore>,
+  liquid: Grid<F32>,
+  pub readonly scroll: F32 = 0.0,
+}
 
 pub fn Plate.new() -> Plate {
   sampler = Sampler { srgb: false, mipmaps: false }
   frozen = graphics.create_writable_texture(kept_columns, lanes, format: :rgba8, sampler: sampler)
-  Plate { frozen, copied: List.filled(lanes, 0), shores: Grid.filled(1, lanes, Shore {}) }
+  Plate {
+    frozen,
+    copied: List.filled(lanes, 0),
+    shores: Grid.filled(1, lanes, Shore {}),
+    liquid: Grid.filled(melt.depth, lanes, F32(0)),
+  }
 }
 
 // ## Copying
 
 pub fn Plate.catch_up(edit self, cast: Casting) {
   @scroll = F32(cast.front.furnace.floor_mod(F64(kept_columns)))
-  @shores.cells = gpu.Buffer.of(List.filled_by(lanes, lane => shore_of(cast, lane)))
+  @shores.cells = gpu.Buffer.of(shores_of(cast))
+  @liquid.cells = gpu.Buffer.of(
+    List.filled_by(
+      lanes * melt.depth,
+      cell => F32(cast.melt.excess_copper(cell / melt.depth, cell % melt.depth)),
+    )
+  )
   @copy_new_cells(cast.strip)
 }
 
-fn shore_of(cast: Casting, lane: Lane) -> Shore {
-  Shore {
-    lead: F32(cast.front.reach[lane] - cast.front.furnace),
-    slope: F32(cast.front.slope(lane)),
+fn shores_of(cast: Casting) -> List<Shore> {
+  var shores = List<Shore>()
+  for tip in tips.all(cast.stripes.all) {
+    (first, end) = tip.own_lanes()
+    for lane in first..end {
+      shores.push(Shore {
+        lead: F32(cast.front.reach[lane] - cast.front.furnace),
+        slope: F32(cast.front.slope(lane)),
+        hunger: F32(tip.stripe.hunger),
+      })
+    }
   }
+
+  shores
 }
 
 // A lane has `count` new cells. They begin at the texture's column `left`, and at `offset` in the
@@ -82,6 +112,11 @@ fn Plate.write(self, cells: gpu.Buffer<u32>, runs: gpu.Buffer<Run>, first: Size,
 
 pub fn Plate.shore(self, y: F32) -> Shore {
   @shores.sample(vec2(0.5, y / F32(lanes)), (a, b, t) => a + (b - a) * t)
+}
+
+// The liquid's excess of copper, at a distance ahead of the front.
+pub fn Plate.excess_copper(self, ahead: F32, y: F32) -> F32 {
+  @liquid.sample(vec2(ahead / liquid_columns, y / F32(lanes)), mix)
 }
 
 // The solid at one place. `inset` and `speed` are as in a strip's cell, and `gradient` is how the

@@ -1,18 +1,50 @@
 // Draws the picture.
 import browser
 import graphics { Frame }
-import shading { Rgb, Vec2, black, rgb, smoothstep }
+import shading { Rgb, Vec2, black, exp, rgb, smoothstep, sqrt, vec2 }
 import ./camera { Camera }
-import ./plate { Plate }
+import ./liquid
+import ./plate { Grain, Plate }
+import ./solid
+import ./stripes
 
-pub fn draw(canvas: HTMLCanvasElement, source: Plate, lens: Camera) {
+// The newest cells have no frozen neighbors to be blended with, so the solid is drawn as ending
+// this far behind the front.
+const setback: F32 = 2.5
+
+// `time` is in seconds.
+pub fn draw(canvas: HTMLCanvasElement, source: Plate, lens: Camera, time: F32) {
   Frame.new(canvas).render_to_screen(black, (edit pass) => {
-    pass.fill(pixel => color_at(lens.place(pixel.uv), source, lens.pixel))
+    pass.fill(pixel => expose(alloy_at(lens.place(pixel.uv), source, lens.pixel, time)))
   })
 }
 
-fn color_at(place: Vec2, source: Plate, pixel: F32) -> Rgb {
-  if place.x > source.shore(place.y).lead { return rgb(0.8, 0.1, 0.01) }
-  copper = smoothstep(-pixel / 2, pixel / 2, source.grain(place).inset)
-  rgb(0.6, 0.62, 0.66).mix(rgb(0.3, 0.09, 0.03), copper)
+fn alloy_at(place: Vec2, source: Plate, pixel: F32, time: F32) -> Rgb {
+  shore = source.shore(place.y)
+  stretch = sqrt(1 + shore.slope * shore.slope)
+  ahead = (place.x - shore.lead) / stretch + setback
+  foot = place.y + (ahead - setback).clamp(-10, 50) * shore.slope / stretch
+  if ahead > pixel { return liquid.color(source, place, ahead, foot, time) }
+
+  grain = source.grain(place)
+  behind = max(-ahead, 0)
+  cooled = rgb(1 - exp(-behind / 40), 1 - exp(-behind / 50), 1 - exp(-behind / 75))
+  frozen = solid.metal(grain, place + vec2(source.scroll, 0), pixel) * cooled
+    + solid.embers(grain, behind, pixel)
+  if behind > 10 { return frozen }
+
+  depth = -ahead - tip_dent(grain, source.shore(foot).hunger)
+  rim = rgb(2.5, 2, 1.4) * exp(-depth.abs() * 2)
+  liquid.color(source, place, 0, foot, time).mix(frozen, smoothstep(-pixel, pixel, depth)) + rim
 }
+
+// How far the solid's surface lags behind the front. A tip is rounded at its edges, and sags in
+// the middle as it starves.
+fn tip_dent(grain: Grain, hunger: F32) -> F32 {
+  inset = grain.inset.abs()
+  exp(-inset * 0.9) * 3
+    + smoothstep(1.35, F32(stripes.starving), hunger) * smoothstep(1.2, 4, inset) * 3
+}
+
+// Deepens the shadows, and lets bright colors fade gently to white.
+fn expose(light: Rgb) -> Rgb { light.map(amount => (1 - exp(max(amount, 0) * -1.6)).pow(1.45)) }

@@ -33,6 +33,12 @@ pub fn all(stripes: [Stripe]) -> List<Tip> {
 
 pub fn Tip.bottom(self) -> Int { @top + @stripe.width }
 
+// The range of lanes whose middles it covers. Every lane belongs to just one tip.
+pub fn Tip.own_lanes(self) -> (Int, Int) {
+  half = ticks_per_lane / 2
+  ((@top - half).ceil_div(ticks_per_lane), (@bottom() - half).ceil_div(ticks_per_lane))
+}
+
 // A wall acts as a mirror, so a stripe that touches one is half of a stripe that's twice as wide.
 // This gives the edges and the middle of that whole stripe, reflected back into the mold.
 fn Tip.landmarks(self) -> (Int, Int, Int) {
