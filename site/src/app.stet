@@ -2,10 +2,13 @@
 import browser
 import gpu
 import graphics
+import widgets/tooltips { Tooltips }
 import ./camera { Camera }
 import ./casting { Casting }
 import ./controls
 import ./front { Hand }
+import ./keys
+import ./panel { Caption, Tally, Toolbar }
 import ./plate { Plate }
 import ./scene
 import ./student
@@ -21,6 +24,7 @@ const head_start_columns = 800.0
 var seed = u32(Random.below(1_000_000_000))
 var screen: HTMLCanvasElement? = none
 var has_gpu: Bool? = none
+var tally = Tally {}
 
 // A browser may take its GPU away, as after a long sleep, and then have none for a while.
 task find_gpu {
@@ -58,17 +62,22 @@ fn play_until_gpu_is_lost(edit cast: Casting, canvas: HTMLCanvasElement) {
     graphics.resize_to_display(canvas)
     lens = Camera(canvas.width, canvas.height)
     while unspent >= step_ms {
-      if controls.is_student_working {
-        controls.follow_student(student.pose(@seed, cast.steps).pull)
-      }
-
-      cast.step(controls.pull, hand_on_front(cast, lens))
+      if not controls.is_paused { step(edit cast, lens) }
       unspent -= step_ms
     }
 
+    @tally = Tally { stripes: cast.stripes.all.size, forks: cast.forks, endings: cast.endings }
     on_gpu.catch_up(cast)
     scene.draw(canvas, on_gpu, lens, F32(cast.steps) / 60)
   }
+}
+
+fn step(edit cast: Casting, lens: Camera) {
+  if controls.is_student_working {
+    controls.follow_student(student.pose(@seed, cast.steps).pull)
+  }
+
+  cast.step(controls.pull, hand_on_front(cast, lens))
 }
 
 fn hand_on_front(cast: Casting, lens: Camera) -> Hand? {
@@ -78,7 +87,7 @@ fn hand_on_front(cast: Casting, lens: Camera) -> Hand? {
 }
 
 view Page() {
-  <main>
+  <main class="dark" on.keydown={keys.press(event)}>
     <canvas
       role="img"
       aria-label="Stripes of silver and copper freeze from a glowing melt. Hold the pointer down to bend the front toward it."
@@ -88,6 +97,9 @@ view Page() {
       on.pointerup={controls.let_go()}
       on.pointercancel={controls.let_go()}
     ></canvas>
-    if @has_gpu == false { <p>"This page needs WebGPU."</p> }
+    <Caption tally={@tally}/>
+    <Toolbar/>
+    <Tooltips/>
+    if @has_gpu == false { <p class="no-gpu">"This page needs WebGPU."</p> }
   </main>
 }

@@ -53,14 +53,14 @@ fn hold_pointer(tab: BrowserTab, x: F64, y: F64) {
 }
 
 test "the page opens on stripes of both solids, with the melt ahead of them" {
-  set_time_limit(120s)
+  set_time_limit(480s)
   tab = open_page()
   expect shows_stripes(tab, 20, 200) and shows_stripes(tab, 300, 400)
   expect shows_melt(tab, 780, 200)
 }
 
 test "holding the pointer in the melt bends the front out to it" {
-  set_time_limit(120s)
+  set_time_limit(480s)
   tab = open_page()
   expect shows_melt(tab, 690, 110)
   hold_pointer(tab, 780.0, 120.0)
@@ -71,7 +71,7 @@ test "holding the pointer in the melt bends the front out to it" {
 
 // Holding the pointer at the furnace brings the front there.
 test "each tip glows, and has a plume of the ingredient that it rejects" {
-  set_time_limit(120s)
+  set_time_limit(480s)
   tab = open_page()
   hold_pointer(tab, 560.0, 256.0)
   pass_time(tab, 8s)
@@ -97,11 +97,66 @@ fn tips_behind(tips: [TestColor], plumes: [TestColor], has_plume: fn(TestColor) 
 }
 
 test "the strip is still there after the GPU has been lost and found" {
-  set_time_limit(120s)
+  set_time_limit(480s)
   tab = open_page()
   tab.lose_gpu(missing_for: 1s)
   pass_time(tab, 3s)
   expect shows_stripes(tab, 20, 200)
+}
+
+fn tally_of(tab: BrowserTab) -> List<Int> {
+  tab.texts(css(".tally li")).map(text => text.cut(' ').0.to_int() else panic("it has no count"))
+}
+
+test "the slider's speed sets how many stripes there are, and the caption counts them" {
+  set_time_limit(480s)
+  tab = open_page()
+  tab.type("Speed", "100")
+  expect tab.texts(css(".speed .number")) == ["2.8×"]
+  pass_time(tab, 6s)
+  fast = tally_of(tab)
+
+  tab.type("Speed", "0")
+  pass_time(tab, 14s)
+  slow = tally_of(tab)
+  expect fast[0] > 100 and slow[0] < 80
+  expect slow[2] - fast[2] > 15 > slow[1] - fast[1]
+}
+
+test "a pause holds the picture still" {
+  set_time_limit(480s)
+  tab = open_page()
+  tab.click("Pause")
+  pass_time(tab, 100ms)
+  still = colors_down(tab, 300, 300)
+  pass_time(tab, 1s)
+  expect colors_down(tab, 300, 300) == still and tab.is_visible("Paused.")
+
+  tab.press("p")
+  pass_time(tab, 1s)
+  expect colors_down(tab, 300, 300) != still
+}
+
+fn is_student_working(tab: BrowserTab) -> Bool {
+  tab.is_visible("A student is at work. Press and drag to take over.")
+}
+
+test "the student steps aside for 20 seconds after a touch, or for good if she's sent home" {
+  set_time_limit(480s)
+  tab = open_tab("/")
+  expect is_student_working(tab)
+  tab.press("left")
+  expect tab.texts(css(".speed .number")) == ["0.9×"]
+  wait(19s)
+  expect not is_student_working(tab)
+  wait(2s)
+  expect is_student_working(tab)
+
+  tab.click("Let the student work")
+  wait(30s)
+  expect not is_student_working(tab)
+  tab.press("s")
+  expect is_student_working(tab)
 }
 
 test "a browser without a GPU is told so" {

@@ -47,4 +47,6 @@ fn tip_dent(grain: Grain, hunger: F32) -> F32 {
 }
 
 // Deepens the shadows, and lets bright colors fade gently to white.
-fn expose(light: Rgb) -> Rgb { light.map(amount => (1 - exp(max(amount, 0) * -1.6)).pow(1.45)) }
+fn expose(light: Rgb) -> Rgb {
+  light.map(amount => (1 - exp(max(amount, 0) * -1.6)).pow(1.45))
+}

@@ -27,7 +27,9 @@ fn lamplight(normal: Vec3) -> Rgb {
     + rgb(0.6, 0.25, 0.1) * saturate(normal.dot(vec3(0.9, 0.3, 0)))
 }
 
-fn gleam(normal: Vec3) -> F32 { saturate(normal.dot(vec3(-0.24, -0.4, 0.884))).powi(24) * 1.5 }
+fn gleam(normal: Vec3) -> F32 {
+  saturate(normal.dot(vec3(-0.24, -0.4, 0.884))).powi(24) * 1.5
+}
 
 // The light that a solid gives off as it cools, at a distance behind the front.
 pub fn embers(grain: Grain, behind: F32, pixel: F32) -> Rgb {

@@ -1,0 +1,24 @@
+// The keyboard's shortcuts.
+import widgets/shortcuts { Command, Listener }
+import ./controls
+
+pub type Shortcut = faster | slower | pause | student
+
+pub const commands: List<Command<Shortcut>> = [
+  Command { id: :faster, label: "Pull faster", keys: "right" },
+  Command { id: :slower, label: "Pull slower", keys: "left" },
+  Command { id: :pause, label: "Pause or resume", keys: "p" },
+  Command { id: :student, label: "Hand over to the student, or take over", keys: "s" },
+]
+
+var listener = Listener()
+
+pub fn press(event: KeyEvent) {
+  shortcut = @listener.press(event, commands) else return
+  match shortcut {
+    :faster => controls.slide_to(controls.slider + 5)
+    :slower => controls.slide_to(controls.slider - 5)
+    :pause => controls.toggle_pause()
+    :student => controls.toggle_student()
+  }
+}

@@ -1,0 +1,65 @@
+// The caption and the toolbar, which float over the picture.
+import icons { Drawing, Icon }
+import ./controls
+import ./front
+
+pub data Tally { stripes: Int = 0, forks: Int = 0, endings: Int = 0 }
+
+pub view Caption(tally: Tally) {
+  <header class="caption glass">
+    <h1>"Stripes From a Melt"</h1>
+    <p class="hint">{hint()}</p>
+    <ul class="tally">
+      <li>{tally.stripes.with_noun("stripe")}</li>
+      <li>{tally.forks.with_noun("fork")}</li>
+      <li>{tally.endings.with_noun("ending")}</li>
+    </ul>
+  </header>
+}
+
+fn hint() -> Str {
+  if controls.is_paused { return "Paused." }
+  if controls.is_student_working { return "A student is at work. Press and drag to take over." }
+  "Hold in the melt to draw the front out, or in the solid to keep it back."
+}
+
+pub view Toolbar() {
+  <div class="tools glass">
+    <Toggle
+      label="Pause"
+      icon={if controls.is_paused { icons.play } else { icons.pause }}
+      is_on={controls.is_paused}
+      on.toggle={controls.toggle_pause()}
+    />
+    <label class="speed">
+      "Speed"
+      <input
+        type="range"
+        aria-label="Speed"
+        min="0"
+        max="100"
+        value={controls.slider}
+        on.input={controls.slide_to(value)}
+      />
+      <span class="number">"{(controls.pull / front.usual_pull).to_fixed(1)}×"</span>
+    </label>
+    <Toggle
+      label="Let the student work"
+      icon={icons.graduation_cap}
+      is_on={controls.is_student_working}
+      on.toggle={controls.toggle_student()}
+    />
+  </div>
+}
+
+view Toggle(label: Str, icon: Drawing, is_on: Bool, on.toggle) {
+  <button
+    class="ghost icon"
+    aria-label={label}
+    data-tip={label}
+    aria-pressed={is_on}
+    on.click={on.toggle()}
+  >
+    <Icon name={icon}/>
+  </button>
+}
