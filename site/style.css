@@ -18,7 +18,10 @@ canvas:active { cursor: grabbing; }
 .caption h1 { margin: 0; font: 500 1.35rem/1.4 Georgia, "Times New Roman", serif; }
 .hint { margin: 0 0 6px; font-size: 0.82rem; color: var(--muted-foreground); }
 .tally { display: flex; gap: 1rem; margin: 0; padding: 0; list-style: none; font-size: 0.82rem; font-variant-numeric: tabular-nums; }
-.tally li { margin: 0; }
+.tally li { display: flex; align-items: center; gap: 6px; margin: 0; }
+.forks::before, .endings::before { content: ""; width: 11px; height: 11px; border: 2px solid; }
+.forks::before { border-radius: 50%; color: #27f3ce; }
+.endings::before { color: #ff45ad; }
 
 .tools {
   bottom: 14px;

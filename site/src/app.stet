@@ -3,6 +3,7 @@ import browser
 import gpu
 import graphics
 import widgets/tooltips { Tooltips }
+import ./badges
 import ./camera { Camera }
 import ./casting { Casting }
 import ./controls
@@ -68,7 +69,8 @@ fn play_until_gpu_is_lost(edit cast: Casting, canvas: HTMLCanvasElement) {
 
     @tally = Tally { stripes: cast.stripes.all.size, forks: cast.forks, endings: cast.endings }
     on_gpu.catch_up(cast)
-    scene.draw(canvas, on_gpu, lens, F32(cast.steps) / 60)
+    overlay = badges.all(cast, hand_on_front(cast, lens), controls.shows_marks, lens)
+    scene.draw(canvas, on_gpu, lens, overlay, F32(cast.steps) / 60)
   }
 }
 

@@ -104,6 +104,38 @@ test "the strip is still there after the GPU has been lost and found" {
   expect shows_stripes(tab, 20, 200)
 }
 
+fn is_teal(seen: TestColor) -> Bool { seen.g > 200 and seen.r < 120 }
+
+fn is_pink(seen: TestColor) -> Bool { seen.r > 200 and seen.g < 110 and seen.b > 140 }
+
+// Looks leftward along a row, and returns the first x that has a certain color.
+fn find_along(tab: BrowserTab, x: Int, y: Int, is_wanted: fn(TestColor) -> Bool) -> Int? {
+  List.filled_by(60, k => x - k).first_where(at => is_wanted(color(tab, at, y)))
+}
+
+test "the hand leaves a trail of forks or of endings, which can be marked" {
+  set_time_limit(480s)
+  is_ahead = each(true, false)
+  hand_x = if is_ahead { 740 } else { 380 }
+  tab = open_page()
+  tab.type("Speed", "70")
+  hold_pointer(tab, F64(hand_x), 256.0)
+  pass_time(tab, 12s)
+  expect color(tab, hand_x, 256).b > 250 and color(tab, hand_x, 241).b > 250
+
+  tab.pointer_up()
+  tab.press("p")
+  tab.press("m")
+  pass_time(tab, 100ms)
+  x = find_along(tab, hand_x - 40, 256, seen => is_teal(seen) or is_pink(seen))
+    else panic("no mark")
+  expect is_teal(color(tab, x, 256)) == is_ahead
+
+  tab.click("Mark the forks and endings")
+  pass_time(tab, 100ms)
+  expect not is_teal(color(tab, x, 256)) and not is_pink(color(tab, x, 256))
+}
+
 fn tally_of(tab: BrowserTab) -> List<Int> {
   tab.texts(css(".tally li")).map(text => text.cut(' ').0.to_int() else panic("it has no count"))
 }

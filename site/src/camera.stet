@@ -26,3 +26,9 @@ pub fn Camera.new(width: Int, height: Int) -> Camera {
 pub fn Camera.place(self, uv: Vec2) -> Vec2 {
   @corner + @size * (if @is_turned { vec2(1 - uv.y, uv.x) } else { uv })
 }
+
+// The pixel at which a place is drawn.
+pub fn Camera.to_window(self, place: Vec2) -> Vec2 {
+  at = place - @corner
+  (if @is_turned { vec2(at.y, @size.x - at.x) } else { at }) / @pixel
+}

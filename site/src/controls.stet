@@ -9,6 +9,7 @@ const student_patience = 20s
 pub var held_at: Vec2? = none
 pub var pull = front.usual_pull
 pub var is_paused = false
+pub var shows_marks = false
 pub var is_student_welcome = true
 
 pub live is_student_working =
@@ -27,6 +28,8 @@ pub fn toggle_student() {
 }
 
 pub fn toggle_pause() { @is_paused = not @is_paused }
+
+pub fn toggle_marks() { @shows_marks = not @shows_marks }
 
 // ## The pointer
 

@@ -2,13 +2,14 @@
 import widgets/shortcuts { Command, Listener }
 import ./controls
 
-pub type Shortcut = faster | slower | pause | student
+pub type Shortcut = faster | slower | pause | student | marks
 
 pub const commands: List<Command<Shortcut>> = [
   Command { id: :faster, label: "Pull faster", keys: "right" },
   Command { id: :slower, label: "Pull slower", keys: "left" },
   Command { id: :pause, label: "Pause or resume", keys: "p" },
   Command { id: :student, label: "Hand over to the student, or take over", keys: "s" },
+  Command { id: :marks, label: "Mark the forks and endings", keys: "m" },
 ]
 
 var listener = Listener()
@@ -20,5 +21,6 @@ pub fn press(event: KeyEvent) {
     :slower => controls.slide_to(controls.slider - 5)
     :pause => controls.toggle_pause()
     :student => controls.toggle_student()
+    :marks => controls.toggle_marks()
   }
 }

@@ -11,8 +11,8 @@ pub view Caption(tally: Tally) {
     <p class="hint">{hint()}</p>
     <ul class="tally">
       <li>{tally.stripes.with_noun("stripe")}</li>
-      <li>{tally.forks.with_noun("fork")}</li>
-      <li>{tally.endings.with_noun("ending")}</li>
+      <li class="forks">{tally.forks.with_noun("fork")}</li>
+      <li class="endings">{tally.endings.with_noun("ending")}</li>
     </ul>
   </header>
 }
@@ -48,6 +48,12 @@ pub view Toolbar() {
       icon={icons.graduation_cap}
       is_on={controls.is_student_working}
       on.toggle={controls.toggle_student()}
+    />
+    <Toggle
+      label="Mark the forks and endings"
+      icon={icons.scan_search}
+      is_on={controls.shows_marks}
+      on.toggle={controls.toggle_marks()}
     />
   </div>
 }

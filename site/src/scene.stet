@@ -1,7 +1,9 @@
 // Draws the picture.
 import browser
+import gpu
 import graphics { Frame }
 import shading { Rgb, Vec2, black, exp, rgb, smoothstep, sqrt, vec2 }
+import ./badges { Badge }
 import ./camera { Camera }
 import ./liquid
 import ./plate { Grain, Plate }
@@ -13,9 +15,15 @@ import ./stripes
 const setback: F32 = 2.5
 
 // `time` is in seconds.
-pub fn draw(canvas: HTMLCanvasElement, source: Plate, lens: Camera, time: F32) {
+pub fn draw(canvas: HTMLCanvasElement, source: Plate, lens: Camera, overlay: [Badge], time: F32) {
   Frame.new(canvas).render_to_screen(black, (edit pass) => {
     pass.fill(pixel => expose(alloy_at(lens.place(pixel.uv), source, lens.pixel, time)))
+    pass.draw_quads(
+      gpu.Buffer.of(overlay),
+      :alpha,
+      badge => badge.quad(),
+      (pixel, badge) => badge.color_at(pixel.position_2d()),
+    )
   })
 }
 

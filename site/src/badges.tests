@@ -1,0 +1,28 @@
+import ./stripes
+
+// A casting whose latest step made its first fork.
+fn just_forked() -> Casting {
+  var cast = Casting(1)
+  while cast.marks.is_empty() { cast.step(0.5, Hand { y: 100.0, lead: 150.0 }) }
+  cast
+}
+
+test "a fork ripples where it happened, and then shows only if marks are asked for" {
+  var cast = just_forked()
+  lens = Camera(800, 512)
+  fork = cast.marks[0]
+  [ripple] = all(cast, none, false, lens) else panic("there should be one ripple")
+  expect F64(ripple.center.y).is_near(fork.y, 0.01) and ripple.squareness == 0
+  expect F64(ripple.center.x).is_near(560.0 + fork.column - cast.front.furnace, 0.01)
+
+  for _ in 0..60 { cast.step(0.5, none) }
+  expect all(cast, none, false, lens).all(badge => badge.center.y != ripple.center.y)
+  expect all(cast, none, true, lens).any(badge => badge.center.y == ripple.center.y)
+}
+
+test "an ending's outline has corners, and a fork's doesn't" {
+  (fate, alpha) = each((stripes.Fate.ends, F32(1)), (stripes.Fate.splits, F32(0)))
+  badge = outline(Mark { fate, column: 0.0, y: 0.0, step: 0 }, vec2(0, 0), 20, 1)
+  expect badge.color_at(vec2(badge.radius, badge.radius)).a == alpha
+  expect badge.color_at(vec2(0, 0)).a == 0
+}
