@@ -22,6 +22,8 @@ canvas:active { cursor: grabbing; }
 .forks::before, .endings::before { content: ""; width: 11px; height: 11px; border: 2px solid; }
 .forks::before { border-radius: 50%; color: #27f3ce; }
 .endings::before { color: #ff45ad; }
+.tints { display: flex; align-items: center; gap: 8px; margin: 6px 0 0; font-size: 0.82rem; }
+.tints span { flex: 1; height: 6px; border-radius: 3px; background: linear-gradient(90deg, #a85fe8, #4496ef, #44e0c6, #f6e05f, #fb655f); }
 
 .tools {
   bottom: 14px;

@@ -11,7 +11,7 @@ import ./front { Hand }
 import ./keys
 import ./panel { Caption, Tally, Toolbar }
 import ./plate { Plate }
-import ./scene
+import ./scene { Scene }
 import ./student
 
 const step_ms = 1000.0 / 60.0
@@ -70,7 +70,7 @@ fn play_until_gpu_is_lost(edit cast: Casting, canvas: HTMLCanvasElement) {
     @tally = Tally { stripes: cast.stripes.all.size, forks: cast.forks, endings: cast.endings }
     on_gpu.catch_up(cast)
     overlay = badges.all(cast, hand_on_front(cast, lens), controls.shows_marks, lens)
-    scene.draw(canvas, on_gpu, lens, overlay, F32(cast.steps) / 60)
+    Scene { lens, look: controls.look, time: F32(cast.steps) / 60 }.draw(canvas, on_gpu, overlay)
   }
 }
 

@@ -136,6 +136,30 @@ test "the hand leaves a trail of forks or of endings, which can be marked" {
   expect not is_teal(color(tab, x, 256)) and not is_pink(color(tab, x, 256))
 }
 
+test "the ink look is dark stripes on pale paper" {
+  set_time_limit(480s)
+  tab = open_page()
+  tab.click("Ink")
+  pass_time(tab, 100ms)
+  colors = colors_down(tab, 200, 300)
+  expect colors.count(seen => seen.r > 200 and seen.b > 170) >= 2
+  expect colors.count(seen => seen.r < seen.b < 120) >= 2
+}
+
+test "the speed tint is red where the front raced, and blue where it crept" {
+  set_time_limit(480s)
+  tab = open_page()
+  tab.click("Speed tint")
+  expect tab.texts(css(".tints")) == ["Slow Fast"]
+  tab.type("Speed", "100")
+  pass_time(tab, 10s)
+  expect colors_down(tab, 300, 300).any(seen => seen.r > 200 and seen.g < 140)
+
+  tab.type("Speed", "0")
+  pass_time(tab, 19s)
+  expect colors_down(tab, 450, 300).any(seen => seen.b > 170 and seen.g < 150)
+}
+
 fn tally_of(tab: BrowserTab) -> List<Int> {
   tab.texts(css(".tally li")).map(text => text.cut(' ').0.to_int() else panic("it has no count"))
 }

@@ -1,6 +1,7 @@
 // What the person at the page has asked for.
 import shading { Vec2, vec2 }
 import ./front { fastest_pull, slowest_pull }
+import ./solid { Look }
 
 // The student waits this long after the person's last touch before she takes over.
 const student_patience = 20s
@@ -9,6 +10,7 @@ const student_patience = 20s
 pub var held_at: Vec2? = none
 pub var pull = front.usual_pull
 pub var is_paused = false
+pub var look = Look.metal
 pub var shows_marks = false
 pub var is_student_welcome = true
 
@@ -30,6 +32,8 @@ pub fn toggle_student() {
 pub fn toggle_pause() { @is_paused = not @is_paused }
 
 pub fn toggle_marks() { @shows_marks = not @shows_marks }
+
+pub fn choose_look(chosen: Look) { @look = chosen }
 
 // ## The pointer
 

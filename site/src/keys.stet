@@ -1,8 +1,9 @@
 // The keyboard's shortcuts.
 import widgets/shortcuts { Command, Listener }
 import ./controls
+import ./solid { Look }
 
-pub type Shortcut = faster | slower | pause | student | marks
+pub type Shortcut = faster | slower | pause | student | marks | look
 
 pub const commands: List<Command<Shortcut>> = [
   Command { id: :faster, label: "Pull faster", keys: "right" },
@@ -10,6 +11,7 @@ pub const commands: List<Command<Shortcut>> = [
   Command { id: :pause, label: "Pause or resume", keys: "p" },
   Command { id: :student, label: "Hand over to the student, or take over", keys: "s" },
   Command { id: :marks, label: "Mark the forks and endings", keys: "m" },
+  Command { id: :look, label: "Change the look", keys: "l" },
 ]
 
 var listener = Listener()
@@ -22,5 +24,6 @@ pub fn press(event: KeyEvent) {
     :pause => controls.toggle_pause()
     :student => controls.toggle_student()
     :marks => controls.toggle_marks()
+    :look => controls.choose_look(Look.all[(Int(controls.look) + 1) % Look.all.size])
   }
 }

@@ -2,6 +2,7 @@
 import icons { Drawing, Icon }
 import ./controls
 import ./front
+import ./solid { Look }
 
 pub data Tally { stripes: Int = 0, forks: Int = 0, endings: Int = 0 }
 
@@ -14,6 +15,7 @@ pub view Caption(tally: Tally) {
       <li class="forks">{tally.forks.with_noun("fork")}</li>
       <li class="endings">{tally.endings.with_noun("ending")}</li>
     </ul>
+    if controls.look == :tint { <p class="tints">"Slow" <span></span> "Fast"</p> }
   </header>
 }
 
@@ -49,6 +51,17 @@ pub view Toolbar() {
       is_on={controls.is_student_working}
       on.toggle={controls.toggle_student()}
     />
+    <div class="segmented" role="group" aria-label="Look">
+      for look in Look.all {
+        <button
+          class="small"
+          aria-pressed={look == controls.look}
+          on.click={controls.choose_look(look)}
+        >
+          {look.label}
+        </button>
+      }
+    </div>
     <Toggle
       label="Mark the forks and endings"
       icon={icons.scan_search}

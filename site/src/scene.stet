@@ -7,17 +7,19 @@ import ./badges { Badge }
 import ./camera { Camera }
 import ./liquid
 import ./plate { Grain, Plate }
-import ./solid
+import ./solid { Look }
 import ./stripes
 
 // The newest cells have no frozen neighbors to be blended with, so the solid is drawn as ending
 // this far behind the front.
 const setback: F32 = 2.5
 
-// `time` is in seconds.
-pub fn draw(canvas: HTMLCanvasElement, source: Plate, lens: Camera, overlay: [Badge], time: F32) {
+// How the alloy is being looked at. `time` is in seconds.
+pub data Scene { lens: Camera, look: Look, time: F32 }
+
+pub fn Scene.draw(self, canvas: HTMLCanvasElement, source: Plate, overlay: [Badge]) {
   Frame.new(canvas).render_to_screen(black, (edit pass) => {
-    pass.fill(pixel => expose(alloy_at(lens.place(pixel.uv), source, lens.pixel, time)))
+    pass.fill(pixel => expose(@alloy_at(@lens.place(pixel.uv), source)))
     pass.draw_quads(
       gpu.Buffer.of(overlay),
       :alpha,
@@ -27,23 +29,24 @@ pub fn draw(canvas: HTMLCanvasElement, source: Plate, lens: Camera, overlay: [Ba
   })
 }
 
-fn alloy_at(place: Vec2, source: Plate, pixel: F32, time: F32) -> Rgb {
+fn Scene.alloy_at(self, place: Vec2, source: Plate) -> Rgb {
+  pixel = @lens.pixel
   shore = source.shore(place.y)
   stretch = sqrt(1 + shore.slope * shore.slope)
   ahead = (place.x - shore.lead) / stretch + setback
   foot = place.y + (ahead - setback).clamp(-10, 50) * shore.slope / stretch
-  if ahead > pixel { return liquid.color(source, place, ahead, foot, time) }
+  if ahead > pixel { return liquid.color(source, place, ahead, foot, @time) }
 
   grain = source.grain(place)
   behind = max(-ahead, 0)
   cooled = rgb(1 - exp(-behind / 40), 1 - exp(-behind / 50), 1 - exp(-behind / 75))
-  frozen = solid.metal(grain, place + vec2(source.scroll, 0), pixel) * cooled
+  frozen = solid.color(@look, grain, place + vec2(source.scroll, 0), pixel) * cooled
     + solid.embers(grain, behind, pixel)
   if behind > 10 { return frozen }
 
   depth = -ahead - tip_dent(grain, source.shore(foot).hunger)
   rim = rgb(2.5, 2, 1.4) * exp(-depth.abs() * 2)
-  liquid.color(source, place, 0, foot, time).mix(frozen, smoothstep(-pixel, pixel, depth)) + rim
+  liquid.color(source, place, 0, foot, @time).mix(frozen, smoothstep(-pixel, pixel, depth)) + rim
 }
 
 // How far the solid's surface lags behind the front. A tip is rounded at its edges, and sags in
