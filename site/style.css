@@ -40,6 +40,8 @@ canvas:active { cursor: grabbing; }
 }
 
 .tools .icon[aria-pressed="true"] { color: var(--primary-text); }
+.zoom > * { position: static; }
+.zoom button { background: none; border-color: transparent; box-shadow: none; }
 .speed { display: flex; align-items: center; gap: 8px; font-size: 0.82rem; }
 .speed input { width: 9rem; }
 

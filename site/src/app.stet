@@ -1,28 +1,20 @@
-// The page: it passes input to the casting, steps it 60 times a second, and draws it on each frame.
+// The page: it passes input to the controls, steps the bench 60 times a second, and draws each
+// frame.
 import browser
 import gpu
 import graphics
 import widgets/tooltips { Tooltips }
-import ./badges
-import ./camera { Camera }
-import ./casting { Casting }
+import ./bench { Bench }
 import ./controls
-import ./front { Hand }
 import ./keys
 import ./panel { Caption, Tally, Toolbar }
 import ./plate { Plate }
-import ./scene { Scene }
-import ./student
 
 const step_ms = 1000.0 / 60.0
 
 // Frames are limited to this many steps, since a hidden tab gets no frames at all.
 const most_steps = 4.25
 
-// The strip is this long when the page opens, which fills all but the widest windows.
-const head_start_columns = 800.0
-
-var seed = u32(Random.below(1_000_000_000))
 var screen: HTMLCanvasElement? = none
 var has_gpu: Bool? = none
 var tally = Tally {}
@@ -44,14 +36,14 @@ task find_gpu {
 task play {
   run while @screen is some(canvas)
 
-  var cast = student.head_start(@seed, head_start_columns)
+  var work = Bench(u32(Random.below(1_000_000_000)))
   loop {
     _ = await Window.next_frame()
-    if @has_gpu == true { await play_until_gpu_is_lost(edit cast, canvas) }
+    if @has_gpu == true { await play_until_gpu_is_lost(edit work, canvas) }
   }
 }
 
-fn play_until_gpu_is_lost(edit cast: Casting, canvas: HTMLCanvasElement) {
+fn play_until_gpu_is_lost(edit work: Bench, canvas: HTMLCanvasElement) {
   var on_gpu = Plate()
   var last_frame = await Window.next_frame(), unspent = step_ms / 4.0
   loop {
@@ -61,31 +53,14 @@ fn play_until_gpu_is_lost(edit cast: Casting, canvas: HTMLCanvasElement) {
     last_frame = now
 
     graphics.resize_to_display(canvas)
-    lens = Camera(canvas.width, canvas.height)
     while unspent >= step_ms {
-      if not controls.is_paused { step(edit cast, lens) }
+      work.step(canvas)
       unspent -= step_ms
     }
 
-    @tally = Tally { stripes: cast.stripes.all.size, forks: cast.forks, endings: cast.endings }
-    on_gpu.catch_up(cast)
-    overlay = badges.all(cast, hand_on_front(cast, lens), controls.shows_marks, lens)
-    Scene { lens, look: controls.look, time: F32(cast.steps) / 60 }.draw(canvas, on_gpu, overlay)
+    work.draw(canvas, edit on_gpu)
+    @tally = Tally.of(work.cast)
   }
-}
-
-fn step(edit cast: Casting, lens: Camera) {
-  if controls.is_student_working {
-    controls.follow_student(student.pose(@seed, cast.steps).pull)
-  }
-
-  cast.step(controls.pull, hand_on_front(cast, lens))
-}
-
-fn hand_on_front(cast: Casting, lens: Camera) -> Hand? {
-  if controls.is_student_working { return student.pose(@seed, cast.steps).grip() }
-  place = lens.place(try controls.held_at)
-  Hand { y: F64(place.y), lead: F64(place.x) }
 }
 
 view Page() {
@@ -94,10 +69,11 @@ view Page() {
       role="img"
       aria-label="Stripes of silver and copper freeze from a glowing melt. Hold the pointer down to bend the front toward it."
       on.mount={@screen = element}
-      on.pointerdown={controls.hold(event)}
-      on.pointermove={if controls.held_at is not none { controls.hold(event) }}
-      on.pointerup={controls.let_go()}
-      on.pointercancel={controls.let_go()}
+      on.pointerdown={controls.press(event)}
+      on.pointermove={controls.move(event)}
+      on.pointerup={controls.let_go(event)}
+      on.pointercancel={controls.let_go(event)}
+      on.wheel.prevent={controls.turn_wheel(event)}
     ></canvas>
     <Caption tally={@tally}/>
     <Toolbar/>

@@ -5,12 +5,16 @@ with test_tabs
 // In this window a pixel is one lane high and one column wide, and the furnace is at x = 560.
 fn open_page() -> BrowserTab {
   tab = open_blank_tab()
+  visit_page(tab)
+  tab
+}
+
+fn visit_page(tab: BrowserTab) {
   tab.add_gpu()
   tab.resize(800, 512)
   tab.set_frame_rate(15)
   tab.visit("/")
   pass_time(tab, 200ms)
-  tab
 }
 
 // The GPU is drawn in software, so only the last frames are drawn.
@@ -75,6 +79,11 @@ test "each tip glows, and has a plume of the ingredient that it rejects" {
   tab = open_page()
   hold_pointer(tab, 560.0, 256.0)
   pass_time(tab, 8s)
+
+  // The hand's ring would be in the way.
+  tab.pointer_up()
+  tab.press("p")
+  pass_time(tab, 100ms)
   tips = colors_down(tab, 551, 244)
   plumes = colors_down(tab, 563, 244)
   expect tips.all(seen => seen.r > 190)
@@ -158,6 +167,43 @@ test "the speed tint is red where the front raced, and blue where it crept" {
   tab.type("Speed", "0")
   pass_time(tab, 19s)
   expect colors_down(tab, 450, 300).any(seen => seen.b > 170 and seen.g < 150)
+}
+
+fn is_bare_mold(seen: TestColor) -> Bool { seen.r < 70 and (Int(seen.r) - seen.b).abs() < 10 }
+
+test "from far away the whole strip shows, and a long one wraps into rows" {
+  set_time_limit(480s)
+  tab = open_page()
+  tab.click("Show all")
+  pass_time(tab, 1s)
+  expect colors_down(tab, 10, 400).all(is_bare_mold) and colors_down(tab, 700, 40).all(is_bare_mold)
+  expect shows_stripes(tab, 300, 300)
+
+  tab.type("Speed", "100")
+  pass_time(tab, 14s)
+  tab.scroll_by(css("canvas"), 0.0, 3000.0)
+  pass_time(tab, 1s)
+  expect shows_stripes(tab, 700, 100) and shows_melt(tab, 790, 400)
+}
+
+// How many times the solid changes down a line of 120 pixels.
+fn count_edges(tab: BrowserTab) -> Int {
+  is_bright = List.filled_by(30, k => color(tab, 60, 200 + 4 * k).b > 90)
+  List.filled_by(29, k => is_bright[k] != is_bright[k + 1]).count(differs => differs)
+}
+
+test "a pinch zooms in, without bending the front" {
+  set_time_limit(480s)
+  tab = open_blank_tab()
+  tab.add_touch_screen()
+  visit_page(tab)
+  usual = count_edges(tab)
+  tab.finger_down(css("canvas"), 380.0, 300.0)
+  tab.finger_down(css("canvas"), 420.0, 300.0, finger: 2)
+  tab.finger_move(css("canvas"), 780.0, 300.0, finger: 2)
+  pass_time(tab, 1s)
+  expect tab.is_disabled("Zoom in") and is_student_working(tab)
+  expect 0 < 2 * count_edges(tab) < usual
 }
 
 fn tally_of(tab: BrowserTab) -> List<Int> {

@@ -1,6 +1,6 @@
 // What's drawn over the alloy: the hand, and a mark for each fork and ending.
 import shading { Quad, Rgba, Vec2, rgb, saturate, smoothstep, vec2 }
-import ./camera { Camera }
+import ./camera { Camera, mold_width }
 import ./casting { Casting, Mark }
 import ./front { Hand }
 
@@ -16,41 +16,41 @@ pub data Badge { center: Vec2, radius: F32, stroke: F32, squareness: F32 = 0.0, 
 
 pub fn all(cast: Casting, hand: Hand?, shows_marks: Bool, lens: Camera) -> List<Badge> {
   var badges = List<Badge>()
+  unit = unit_of(lens)
   for mark in cast.marks {
     center = lens.to_window(vec2(F32(mark.column - cast.front.furnace), F32(mark.y)))
     age = F32(cast.steps - mark.step) / ripple_steps
     if age < 1 {
-      badges.push(outline(mark, center, (3 + 17 * age.sqrt()) / lens.pixel, 1 - age))
+      badges.push(outline(mark, center, (3 + 15 * age.sqrt()) * unit, unit, 1 - age))
     }
 
-    if shows_marks { badges.push(outline(mark, center, 6.5 / lens.pixel, 1)) }
+    if shows_marks { badges.push(outline(mark, center, 6.5 * unit, unit, 1)) }
   }
 
   if hand is some(held) { add_hand(edit badges, held, lens) }
   badges
 }
 
+// The pixels in one unit of a badge's size. Badges shrink with the stripes, but grow more slowly.
+fn unit_of(lens: Camera) -> F32 { min((lens.size.y / mold_width).sqrt(), 1) / lens.pixel }
+
 // Forks are ringed and endings are boxed, much as a fingerprint examiner would chart them.
-fn outline(mark: Mark, center: Vec2, radius: F32, alpha: F32) -> Badge {
-  stroke = max(radius * 0.13, 1) * alpha
-  if mark.fate == :splits {
-    Badge { center, radius, stroke, color: fork_color.with_alpha(alpha) }
-  } else {
-    Badge {
-      center,
-      radius: radius * 0.85,
-      stroke,
-      squareness: 1,
-      color: ending_color.with_alpha(alpha),
-    }
+fn outline(mark: Mark, center: Vec2, radius: F32, stroke: F32, alpha: F32) -> Badge {
+  is_fork = mark.fate == :splits
+  Badge {
+    center,
+    radius: if is_fork { radius } else { radius * 0.85 },
+    stroke: stroke * alpha,
+    squareness: if is_fork { 0 } else { 1 },
+    color: (if is_fork { fork_color } else { ending_color }).with_alpha(alpha),
   }
 }
 
 // The hand is a ring around a dot. It's drawn where it acts, which may be short of the pointer.
 fn add_hand(edit badges: List<Badge>, hand: Hand, lens: Camera) {
-  center =
-    lens.to_window(vec2(F32(hand.lead.clamp(-front.longest_lead, front.longest_lead)), F32(hand.y)))
-  unit = lens.size.y / lens.pixel / 512
+  lead = hand.lead.clamp(-front.longest_lead, front.longest_lead)
+  center = lens.to_window(vec2(F32(lead), F32(hand.y)))
+  unit = unit_of(lens)
   badges.push(Badge { center, radius: 15 * unit, stroke: unit, color: hand_color.opaque() })
   badges.push(Badge { center, radius: 1.5 * unit, stroke: 2 * unit, color: hand_color.opaque() })
 }

@@ -22,7 +22,7 @@ test "a fork ripples where it happened, and then shows only if marks are asked f
 
 test "an ending's outline has corners, and a fork's doesn't" {
   (fate, alpha) = each((stripes.Fate.ends, F32(1)), (stripes.Fate.splits, F32(0)))
-  badge = outline(Mark { fate, column: 0.0, y: 0.0, step: 0 }, vec2(0, 0), 20, 1)
+  badge = outline(Mark { fate, column: 0.0, y: 0.0, step: 0 }, vec2(0, 0), 20, 1, 1)
   expect badge.color_at(vec2(badge.radius, badge.radius)).a == alpha
   expect badge.color_at(vec2(0, 0)).a == 0
 }

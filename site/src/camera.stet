@@ -1,34 +1,76 @@
 // Which part of the mold the window shows. It travels with the furnace, so a place is a Vec2 whose
 // x is the lead on the furnace, and whose y is the distance across the mold.
+//
+// From far away there's room for more than the mold's width, so the strip wraps as text does. The
+// front is in the bottom row, and each row above it is older.
 import shading { Vec2, vec2 }
 import ./mold
 
-// The furnace is this far across the window.
-const furnace_share: F32 = 0.7
+pub const mold_width: F32 = F32(mold.width)
+pub const wall_width: F32 = 20
+const row_pitch: F32 = mold_width + wall_width
 
-// `corner` is the place at the window's top left, and `size` is how much of the mold it shows.
-// `pixel` is the size of one pixel. In a tall window the picture is turned, so the front climbs.
+// At a zoom of 1.0 the mold just fills the window.
+pub const closest_zoom: F32 = 4
+const most_rows = 3
+
+// This much of the window is ahead of the furnace.
+const melt_share: F32 = 0.3
+
+// `corner` is the window's top left, and `size` is how much of the mold it shows. `pixel` is the
+// size of one pixel. In a tall window the picture is turned, so the front climbs.
 pub data Camera { corner: Vec2, size: Vec2, pixel: F32, is_turned: Bool }
 
-// The window's size is in pixels.
-pub fn Camera.new(width: Int, height: Int) -> Camera {
+// The window's size is in pixels. `focus` is the place that a close view keeps in sight.
+pub fn Camera.new(width: Int, height: Int, zoom: F32 = 1, focus: Vec2 = Vec2.zero()) -> Camera {
   (long, short) = (F32(max(max(width, height), 1)), F32(max(min(width, height), 1)))
-  size = vec2(long / short, 1) * F32(mold.width)
-  Camera {
-    corner: vec2(-furnace_share * size.x, 0),
-    size,
-    pixel: size.y / short,
-    is_turned: height > width,
+  size = vec2(long / short, 1) * mold_width / zoom
+  spare = size.y - mold_width
+  far_corner = if zoom > 1 {
+    vec2(
+      melt_share * size.x + focus.x * min(zoom - 1, 1),
+      (focus.y + size.y / 2).clamp(size.y, mold_width),
+    )
+  } else {
+    vec2(melt_share * size.x * zoom, mold_width + min(spare / 2, wall_width))
   }
+
+  Camera { corner: far_corner - size, size, pixel: size.y / short, is_turned: height > width }
 }
 
-// `uv` runs from (0, 0) at the window's top left to (1, 1).
+// `uv` runs from (0, 0) at the window's top left to (1, 1). Where the window shows a wall, the
+// place's y is beyond the mold's width.
 pub fn Camera.place(self, uv: Vec2) -> Vec2 {
-  @corner + @size * (if @is_turned { vec2(1 - uv.y, uv.x) } else { uv })
+  at = @corner + @size * (if @is_turned { vec2(1 - uv.y, uv.x) } else { uv })
+  at + vec2(-@size.x, row_pitch) * (-at.y / row_pitch).ceil()
 }
 
 // The pixel at which a place is drawn.
 pub fn Camera.to_window(self, place: Vec2) -> Vec2 {
-  at = place - @corner
+  row = max(((@corner.x - place.x) / @size.x).ceil(), 0)
+  at = place - vec2(-@size.x, row_pitch) * row - @corner
   (if @is_turned { vec2(at.y, @size.x - at.x) } else { at }) / @pixel
+}
+
+// The closest zoom that shows a strip of this length, with some room for it to grow.
+pub fn Camera.zoom_to_fit(self, length: F32) -> F32 {
+  usual_length = @size.x / @size.y * mold_width
+  needed = length + usual_length * (melt_share + 0.2)
+  var best = zoom_for_rows(most_rows)
+  for rows in 1..most_rows {
+    best = max(best, min(zoom_for_rows(rows), F32(rows) * usual_length / needed))
+  }
+
+  best
+}
+
+fn zoom_for_rows(rows: Int) -> F32 { mold_width / (F32(rows) * row_pitch + wall_width) }
+
+// Carries the camera, and glides to wherever it's sent.
+pub data Dolly { zoom: F32 = 1, focus: Vec2 = vec2(0, mold_width / 2) }
+
+// The focus keeps close to the front, but only drifts along it.
+pub fn Dolly.glide(edit self, zoom: F32, focus: Vec2) {
+  @zoom = if @zoom.is_near(zoom, 0.0005) { zoom } else { @zoom * (zoom / @zoom).pow(0.12) }
+  @focus += (focus - @focus) * vec2(0.08, 0.012)
 }

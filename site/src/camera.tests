@@ -15,3 +15,33 @@ test "a place is drawn at the pixel that shows it" {
   at = camera.to_window(camera.place(vec2(0.2, 0.9)))
   expect at.x.is_near(0.2 * F32(width), 0.01) and at.y.is_near(0.9 * F32(height), 0.01)
 }
+
+test "from far away, each row takes up where the one above it left off" {
+  camera = Camera(1000, 500, zoom_for_rows(3))
+  (upper, lower) =
+    (camera.place(vec2(1, 0.5 - row_pitch / camera.size.y)), camera.place(vec2(0, 0.5)))
+  expect upper.x.is_near(lower.x, 0.01)
+    and upper.y.is_near(256, 0.01)
+    and lower.y.is_near(256, 0.01)
+
+  at = camera.to_window(camera.place(vec2(0.4, 0.1)))
+  expect at.x.is_near(400, 0.01) and at.y.is_near(50, 0.01)
+}
+
+test "a longer strip is shown from farther away, in up to three rows" {
+  camera = Camera(1000, 500)
+  expect camera.zoom_to_fit(768).is_near(0.8, 0.001)
+  expect camera.zoom_to_fit(3000) == zoom_for_rows(2)
+  expect camera.zoom_to_fit(99_000) == zoom_for_rows(3)
+}
+
+test "a close view keeps its focus in sight, and stays between the walls" {
+  expect (Camera(1000, 500, 4, vec2(90, 200)).place(vec2(0.7, 0.5)) - vec2(90, 200)).length() < 0.01
+  expect Camera(1000, 500, 4, vec2(90, 5)).place(vec2(0.7, 0)).y == 0
+}
+
+test "the dolly comes to rest at exactly the zoom that it's sent to" {
+  var dolly = Dolly { zoom: 4 }
+  for _ in 0..120 { dolly.glide(1, Vec2.zero()) }
+  expect dolly.zoom == 1
+}

@@ -1,5 +1,7 @@
 // What the person at the page has asked for.
 import shading { Vec2, vec2 }
+import extra/gestures
+import ./camera
 import ./front { fastest_pull, slowest_pull }
 import ./solid { Look }
 
@@ -9,6 +11,8 @@ const student_patience = 20s
 // Where the pointer is held down, from (0, 0) to (1, 1) across the window.
 pub var held_at: Vec2? = none
 pub var pull = front.usual_pull
+pub var zoom: F32 = 1
+pub var farthest_zoom: F32 = 1
 pub var is_paused = false
 pub var look = Look.metal
 pub var shows_marks = false
@@ -37,13 +41,44 @@ pub fn choose_look(chosen: Look) { @look = chosen }
 
 // ## The pointer
 
-pub fn hold(event: PointerEvent) {
-  @held_at = vec2(F32(event.x / max(event.width, 1.0)), F32(event.y / max(event.height, 1.0)))
+// One pointer is a hand on the front, and two are a pinch.
+var pointers = gestures.Pointers.new()
+
+pub fn press(event: PointerEvent) {
+  if event.button != 0 { return }
+  @pointers.press(event)
+  @held_at = if @pointers.count() == 1 { position_of(event) } else { none }
 }
 
-pub fn let_go() {
+pub fn move(event: PointerEvent) {
+  if @held_at is not none { @held_at = position_of(event) }
+  if @pointers.move(event) is some(motion) { zoom_by(motion.scale) }
+}
+
+pub fn let_go(event: PointerEvent) {
+  @pointers.cancel(event)
+  if @held_at is not none { keep_student_waiting() }
   @held_at = none
-  keep_student_waiting()
+}
+
+// A drag can leave the window, but the hand stays just inside it.
+fn position_of(event: PointerEvent) -> Vec2 {
+  across = vec2(F32(event.x / max(event.width, 1.0)), F32(event.y / max(event.height, 1.0)))
+  across.map(share => share.clamp(0.001, 0.999))
+}
+
+// ## Zooming
+
+pub fn turn_wheel(event: PointerEvent) { zoom_by(gestures.wheel(event, always_zooms: true).scale) }
+
+// There's no point in going farther away than it takes to see the whole strip.
+pub fn limit_zoom(farthest: F32) { @farthest_zoom = min(farthest, @zoom) }
+
+// The usual view is a stop on the way in or out, so that it's easy to get back to. A factor
+// of 0.0 goes all the way out.
+pub fn zoom_by(factor: F64) {
+  wanted = (@zoom * F32(factor)).clamp(@farthest_zoom, camera.closest_zoom)
+  @zoom = if factor > 0.0 and (@zoom - 1) * (wanted - 1) < 0 { 1 } else { wanted }
 }
 
 // ## The pull

@@ -3,7 +3,7 @@ import widgets/shortcuts { Command, Listener }
 import ./controls
 import ./solid { Look }
 
-pub type Shortcut = faster | slower | pause | student | marks | look
+pub type Shortcut = faster | slower | pause | student | marks | look | closer | farther
 
 pub const commands: List<Command<Shortcut>> = [
   Command { id: :faster, label: "Pull faster", keys: "right" },
@@ -12,6 +12,8 @@ pub const commands: List<Command<Shortcut>> = [
   Command { id: :student, label: "Hand over to the student, or take over", keys: "s" },
   Command { id: :marks, label: "Mark the forks and endings", keys: "m" },
   Command { id: :look, label: "Change the look", keys: "l" },
+  Command { id: :closer, label: "Look closer", keys: "up" },
+  Command { id: :farther, label: "Step back", keys: "down" },
 ]
 
 var listener = Listener()
@@ -24,6 +26,8 @@ pub fn press(event: KeyEvent) {
     :pause => controls.toggle_pause()
     :student => controls.toggle_student()
     :marks => controls.toggle_marks()
+    :closer => controls.zoom_by(2.0)
+    :farther => controls.zoom_by(0.5)
     :look => controls.choose_look(Look.all[(Int(controls.look) + 1) % Look.all.size])
   }
 }

@@ -1,10 +1,17 @@
 // The caption and the toolbar, which float over the picture.
 import icons { Drawing, Icon }
+import extra/zoomable/buttons
+import ./camera
+import ./casting { Casting }
 import ./controls
 import ./front
 import ./solid { Look }
 
 pub data Tally { stripes: Int = 0, forks: Int = 0, endings: Int = 0 }
+
+pub fn Tally.of(cast: Casting) -> Tally {
+  Tally { stripes: cast.stripes.all.size, forks: cast.forks, endings: cast.endings }
+}
 
 pub view Caption(tally: Tally) {
   <header class="caption glass">
@@ -68,6 +75,13 @@ pub view Toolbar() {
       is_on={controls.shows_marks}
       on.toggle={controls.toggle_marks()}
     />
+    <div class="zoom">
+      <buttons.Buttons
+        can_zoom_in={controls.zoom < camera.closest_zoom}
+        can_zoom_out={controls.zoom > controls.farthest_zoom}
+        on.zoom={controls.zoom_by(value)}
+      />
+    </div>
   </div>
 }
 

@@ -17,13 +17,15 @@ pub data Shore { lead: F32 = 0.0, slope: F32 = 0.0, hunger: F32 = 0.0 }
 pub Shore is vector
 
 // `frozen` wraps around as the strip does, and `scroll` is the furnace's column in it. `copied`
-// says how much of each lane it has been given. `liquid` has each cell's excess of copper.
+// says how much of each lane it has been given. `liquid` has each cell's excess of copper, and
+// `start` is the lead at which the strip begins.
 pub type Plate {
   frozen: Texture,
   copied: List<Size>,
   shores: Grid<Shore>,
   liquid: Grid<F32>,
   pub readonly scroll: F32 = 0.0,
+  pub readonly start: F32 = 0.0,
 }
 
 pub fn Plate.new() -> Plate {
@@ -41,6 +43,7 @@ pub fn Plate.new() -> Plate {
 
 pub fn Plate.catch_up(edit self, cast: Casting) {
   @scroll = F32(cast.front.furnace.floor_mod(F64(kept_columns)))
+  @start = F32(F64(cast.strip.oldest_whole_column()) - cast.front.furnace)
   @shores.cells = gpu.Buffer.of(shores_of(cast))
   @liquid.cells = gpu.Buffer.of(
     List.filled_by(

@@ -2,9 +2,9 @@
 import browser
 import gpu
 import graphics { Frame }
-import shading { Rgb, Vec2, black, exp, rgb, smoothstep, sqrt, vec2 }
+import shading { Rgb, Vec2, black, exp, noise, rgb, smoothstep, sqrt, vec2 }
 import ./badges { Badge }
-import ./camera { Camera }
+import ./camera { Camera, mold_width, wall_width }
 import ./liquid
 import ./plate { Grain, Plate }
 import ./solid { Look }
@@ -19,7 +19,7 @@ pub data Scene { lens: Camera, look: Look, time: F32 }
 
 pub fn Scene.draw(self, canvas: HTMLCanvasElement, source: Plate, overlay: [Badge]) {
   Frame.new(canvas).render_to_screen(black, (edit pass) => {
-    pass.fill(pixel => expose(@alloy_at(@lens.place(pixel.uv), source)))
+    pass.fill(pixel => expose(@light_at(@lens.place(pixel.uv), source)))
     pass.draw_quads(
       gpu.Buffer.of(overlay),
       :alpha,
@@ -27,6 +27,24 @@ pub fn Scene.draw(self, canvas: HTMLCanvasElement, source: Plate, overlay: [Badg
       (pixel, badge) => badge.color_at(pixel.position_2d()),
     )
   })
+}
+
+fn Scene.light_at(self, place: Vec2, source: Plate) -> Rgb {
+  if place.y > mold_width { return wall_at(place.y - mold_width) }
+  if place.x < source.start + setback { return floor_at(place) }
+  @alloy_at(place, source)
+}
+
+// A wall is a rounded bar of graphite.
+fn wall_at(across: F32) -> Rgb {
+  rgb(0.075, 0.07, 0.075) * smoothstep(0, 7, min(across, wall_width - across))
+    * (1.3 - across / wall_width)
+}
+
+// Before the strip begins, the mold is bare but for the scratches that machining left.
+fn floor_at(place: Vec2) -> Rgb {
+  shade = smoothstep(-20, 70, min(place.y, mold_width - place.y))
+  rgb(0.04, 0.036, 0.038) * (0.7 + 0.5 * noise(vec2(place.x * 0.002, place.y * 0.25))) * shade
 }
 
 fn Scene.alloy_at(self, place: Vec2, source: Plate) -> Rgb {
@@ -45,7 +63,7 @@ fn Scene.alloy_at(self, place: Vec2, source: Plate) -> Rgb {
   if behind > 10 { return frozen }
 
   depth = -ahead - tip_dent(grain, source.shore(foot).hunger)
-  rim = rgb(2.5, 2, 1.4) * exp(-depth.abs() * 2)
+  rim = rgb(2.5, 2, 1.4) * smoothstep(0.7 + pixel * 0.6, 0, depth.abs()).powi(2)
   liquid.color(source, place, 0, foot, @time).mix(frozen, smoothstep(-pixel, pixel, depth)) + rim
 }
 
@@ -53,7 +71,8 @@ fn Scene.alloy_at(self, place: Vec2, source: Plate) -> Rgb {
 // the middle as it starves.
 fn tip_dent(grain: Grain, hunger: F32) -> F32 {
   inset = grain.inset.abs()
-  exp(-inset * 0.9) * 3
+  0.7
+    + exp(-inset * 0.8) * 3.2
     + smoothstep(1.35, F32(stripes.starving), hunger) * smoothstep(1.2, 4, inset) * 3
 }
 

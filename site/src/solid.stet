@@ -50,8 +50,8 @@ fn gleam(normal: Vec3) -> F32 {
 const paper = rgb(1.45, 1.25, 0.95)
 const ink = rgb(0.035, 0.045, 0.09)
 
-// A print that's taken from the copper, like a fingerprint. The ink spreads where it was pressed hardest, and misses
-// the paper's pores.
+// A print that's taken from the copper, like a fingerprint. The ink spreads where it was pressed
+// hardest, and misses the paper's pores.
 fn printed(grain: Grain, place: Vec2, pixel: F32) -> Rgb {
   fibers = mix(noise(place * 0.9), 0.5, saturate(pixel - 0.6))
   pressure = noise(place * 0.009) * 0.7 + noise(place * 0.05) * 0.3

@@ -45,6 +45,9 @@ pub fn Strip.new() -> Strip {
 // The first column that a lane still remembers.
 pub fn Strip.oldest(self, lane: Lane) -> Size { max(@lengths[lane] - kept_columns, 0) }
 
+// The first column that every lane still remembers.
+pub fn Strip.oldest_whole_column(self) -> Size { max((@lengths.max() else 0) - kept_columns, 0) }
+
 // It's none for a cell that's still liquid, or has been forgotten.
 pub fn Strip.at(self, lane: Lane, column: Int) -> Cell? {
   if @oldest(lane) <= column < @lengths[lane] { @cells[slot(lane, column)] } else { none }

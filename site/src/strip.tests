@@ -13,5 +13,6 @@ test "a lane forgets only its oldest cells, and leaves the next lane alone" {
   for column in 0..(kept_columns + 2) { strip.lay(3, u16(column)) }
   expect strip.at(3, 1) is none and strip.at(3, 2) == 2
   expect strip.at(3, 8193) == 8193 and strip.at(3, 8194) is none
+  expect strip.oldest_whole_column() == 2
   expect strip.at(4, 0) == 77 and strip.at(4, 1) is none
 }

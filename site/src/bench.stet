@@ -1,0 +1,64 @@
+// The workbench, which joins the controls and the student to the casting and its picture.
+import browser
+import shading { vec2 }
+import ./badges
+import ./camera { Camera, Dolly }
+import ./casting { Casting }
+import ./controls
+import ./front { Hand }
+import ./mold
+import ./plate { Plate }
+import ./scene { Scene }
+import ./student
+
+// The strip is this long when the page opens, which fills all but the widest windows.
+const head_start_columns = 800.0
+
+// `hand` is the one that's on the front now, whether it's the student's or the person's.
+pub type Bench {
+  pub readonly cast: Casting,
+  seed: u32,
+  hand: Hand? = none,
+  dolly: Dolly = Dolly {},
+}
+
+pub fn Bench.new(seed: u32) -> Bench {
+  Bench { cast: student.head_start(seed, head_start_columns), seed }
+}
+
+fn Bench.camera(self, canvas: HTMLCanvasElement) -> Camera {
+  Camera(canvas.width, canvas.height, @dolly.zoom, @dolly.focus)
+}
+
+// A sixtieth of a second passes. The camera goes on moving during a pause.
+pub fn Bench.step(edit self, canvas: HTMLCanvasElement) {
+  if controls.is_student_working {
+    pose = student.pose(@seed, @cast.steps)
+    controls.follow_student(pose.pull)
+    @hand = pose.grip()
+  } else {
+    @hand = persons_hand(@camera(canvas))
+  }
+
+  if not controls.is_paused { @cast.step(controls.pull, @hand) }
+  controls.limit_zoom(@camera(canvas).zoom_to_fit(F32(@cast.front.furnace)))
+  @follow_hand()
+}
+
+fn persons_hand(lens: Camera) -> Hand? {
+  place = lens.place(try controls.held_at)
+  Hand { y: min(F64(place.y), mold.width), lead: F64(place.x) }
+}
+
+fn Bench.follow_hand(edit self) {
+  y = @dolly.focus.y
+  lead = @cast.front.reach_at(mold.to_ticks(F64(y))) - @cast.front.furnace
+  @dolly.glide(controls.zoom, vec2(F32(lead), if @hand is some(hand) { F32(hand.y) } else { y }))
+}
+
+pub fn Bench.draw(self, canvas: HTMLCanvasElement, edit on_gpu: Plate) {
+  lens = @camera(canvas)
+  on_gpu.catch_up(@cast)
+  picture = Scene { lens, look: controls.look, time: F32(@cast.steps) / 60 }
+  picture.draw(canvas, on_gpu, badges.all(@cast, @hand, controls.shows_marks, lens))
+}
