@@ -45,11 +45,19 @@ canvas:active { cursor: grabbing; }
 .speed { display: flex; align-items: center; gap: 8px; font-size: 0.82rem; }
 .speed input { width: 9rem; }
 
+.about { width: min(29rem, 100vw); font-size: 0.9rem; }
+.about::backdrop { background: none; backdrop-filter: none; }
+.about header { display: flex; align-items: center; justify-content: space-between; }
+.about h2 { margin: 0; font: 500 1.35rem/1.4 Georgia, "Times New Roman", serif; }
+.ledger { font-variant-numeric: tabular-nums; }
+.ledger tbody tr:last-child { font-weight: 600; }
+
 .no-gpu { position: fixed; top: 45%; width: 100%; text-align: center; }
 
 @media (max-width: 600px) {
   .caption { top: 8px; left: 8px; width: calc(100vw - 16px); padding: 6px 12px 8px; }
   .caption h1 { font-size: 1.1rem; }
   .hint { margin-bottom: 2px; }
-  .tools { bottom: 8px; }
+  .tools { bottom: 8px; column-gap: 4px; }
+  .ledger table { font-size: 0.72rem; }
 }

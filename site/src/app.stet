@@ -4,6 +4,7 @@ import browser
 import gpu
 import graphics
 import widgets/tooltips { Tooltips }
+import ./about { About, Account }
 import ./bench { Bench }
 import ./controls
 import ./keys
@@ -18,6 +19,7 @@ const most_steps = 4.25
 var screen: HTMLCanvasElement? = none
 var has_gpu: Bool? = none
 var tally = Tally {}
+var accounts: List<Account> = []
 
 // A browser may take its GPU away, as after a long sleep, and then have none for a while.
 task find_gpu {
@@ -60,6 +62,7 @@ fn play_until_gpu_is_lost(edit work: Bench, canvas: HTMLCanvasElement) {
 
     work.draw(canvas, edit on_gpu)
     @tally = Tally.of(work.cast)
+    if controls.shows_about { @accounts = about.accounts_of(work.cast.melt) }
   }
 }
 
@@ -78,6 +81,9 @@ view Page() {
     <Caption tally={@tally}/>
     <Toolbar/>
     <Tooltips/>
+    if controls.shows_about {
+      <About accounts={@accounts} on.close={controls.toggle_about()}/>
+    }
     if @has_gpu == false { <p class="no-gpu">"This page needs WebGPU."</p> }
   </main>
 }

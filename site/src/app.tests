@@ -225,6 +225,28 @@ test "the slider's speed sets how many stripes there are, and the caption counts
   expect slow[2] - fast[2] > 15 > slow[1] - fast[1]
 }
 
+// One column of the ledger, from the liquid at the top to the total at the bottom.
+fn ledger_column(tab: BrowserTab, number: Int) -> List<Int> {
+  cells = tab.texts(css(".ledger tbody tr > :nth-child({number})"))
+  cells.map(text => text.replace(",", "").to_int() else panic("it isn't a number"))
+}
+
+test "the ledger adds up for both ingredients, and each solid has mostly its own" {
+  set_time_limit(480s)
+  tab = open_page()
+  tab.click("How it works")
+  pass_time(tab, 1s)
+  (silver, copper) = (ledger_column(tab, 2), ledger_column(tab, 3))
+  expect silver[..3].sum() == silver[3] == copper[3] == copper[..3].sum()
+  expect silver[0] + copper[0] == 512 * 12 * 32_768
+  expect silver[1] > 6 * copper[1] > 0 and copper[2] > 6 * silver[2] > 0
+
+  pass_time(tab, 1s)
+  expect ledger_column(tab, 2)[3] > silver[3] and tab.is_visible("Where the atoms are")
+  tab.click("Close")
+  expect not tab.is_visible("Where the atoms are")
+}
+
 test "a pause holds the picture still" {
   set_time_limit(480s)
   tab = open_page()

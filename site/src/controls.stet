@@ -16,6 +16,7 @@ pub var farthest_zoom: F32 = 1
 pub var is_paused = false
 pub var look = Look.metal
 pub var shows_marks = false
+pub var shows_about = false
 pub var is_student_welcome = true
 
 pub live is_student_working =
@@ -36,6 +37,8 @@ pub fn toggle_student() {
 pub fn toggle_pause() { @is_paused = not @is_paused }
 
 pub fn toggle_marks() { @shows_marks = not @shows_marks }
+
+pub fn toggle_about() { @shows_about = not @shows_about }
 
 pub fn choose_look(chosen: Look) { @look = chosen }
 

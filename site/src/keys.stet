@@ -3,7 +3,7 @@ import widgets/shortcuts { Command, Listener }
 import ./controls
 import ./solid { Look }
 
-pub type Shortcut = faster | slower | pause | student | marks | look | closer | farther
+pub type Shortcut = faster | slower | pause | student | marks | look | closer | farther | about
 
 pub const commands: List<Command<Shortcut>> = [
   Command { id: :faster, label: "Pull faster", keys: "right" },
@@ -14,6 +14,7 @@ pub const commands: List<Command<Shortcut>> = [
   Command { id: :look, label: "Change the look", keys: "l" },
   Command { id: :closer, label: "Look closer", keys: "up" },
   Command { id: :farther, label: "Step back", keys: "down" },
+  Command { id: :about, label: "How it works", keys: "?" },
 ]
 
 var listener = Listener()
@@ -28,6 +29,7 @@ pub fn press(event: KeyEvent) {
     :marks => controls.toggle_marks()
     :closer => controls.zoom_by(2.0)
     :farther => controls.zoom_by(0.5)
+    :about => controls.toggle_about()
     :look => controls.choose_look(Look.all[(Int(controls.look) + 1) % Look.all.size])
   }
 }

@@ -75,13 +75,19 @@ pub view Toolbar() {
       is_on={controls.shows_marks}
       on.toggle={controls.toggle_marks()}
     />
-    <div class="zoom">
+    <div class="zoom wide-only">
       <buttons.Buttons
         can_zoom_in={controls.zoom < camera.closest_zoom}
         can_zoom_out={controls.zoom > controls.farthest_zoom}
         on.zoom={controls.zoom_by(value)}
       />
     </div>
+    <Toggle
+      label="How it works"
+      icon={icons.info}
+      is_on={controls.shows_about}
+      on.toggle={controls.toggle_about()}
+    />
   </div>
 }
 

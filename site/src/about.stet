@@ -1,0 +1,58 @@
+// A sheet that explains the picture, and shows where every atom is.
+import fields { Fields }
+import extra/data_table
+import widgets/dialog
+import widgets/shortcuts
+import ./keys
+import ./melt { Amounts, Melt }
+
+pub data Account { place: Text, silver: Text, copper: Text }
+pub Account is Fields
+
+// The liquid's atoms are counted afresh, cell by cell.
+pub fn accounts_of(books: Melt) -> List<Account> {
+  [
+    account("In the liquid", books.in_liquid()),
+    account("In silver stripes", books.in_solid(:silver)),
+    account("In copper stripes", books.in_solid(:copper)),
+    account("Poured in all", Amounts { silver: books.pairs_poured, copper: books.pairs_poured }),
+  ]
+}
+
+fn account(place: Str, amounts: Amounts) -> Account {
+  Account { place, silver: amounts.silver.with_commas(), copper: amounts.copper.with_commas() }
+}
+
+pub view About(accounts: List<Account>, on.close) {
+  <dialog.Sheet side={:left} class="about" aria-label="How it works" on.close={on.close()}>
+    <header>
+      <h2>"How it works"</h2>
+      <button class="small" on.click={on.close()}>"Close"</button>
+    </header>
+    <p>
+      "A melt of silver and copper freezes into two solids at once. A silver stripe rejects copper, "
+      "which glows gold ahead of it, and a copper stripe rejects silver, which glows blue. Each "
+      "feeds on what drifts over from its neighbors."
+    </p>
+    <p>
+      "Pull faster, and there's no time for that to reach the middle of a wide stripe. It starves, "
+      "sags and forks. Pull slower, and the narrow ones are squeezed out. Stripes grow at right "
+      "angles to the front, so a bulge spreads them and a hollow crowds them."
+    </p>
+    <h3>"Where the atoms are"</h3>
+    <Ledger accounts={accounts}/>
+    <h3 class="wide-only">"Keys"</h3>
+    <shortcuts.Sheet class="shortcuts wide-only" commands={keys.commands}/>
+  </dialog.Sheet>
+}
+
+view Ledger(accounts: List<Account>) {
+  live columns = [
+    data_table.column("place", "Atoms", sortable: false),
+    data_table.column("silver", "Silver", sortable: false, numeric: true),
+    data_table.column("copper", "Copper", sortable: false, numeric: true),
+  ]
+  live table = data_table.table(accounts, row => row.place, @columns)
+
+  <data_table.Table class="ledger" table={@table} label="Where the atoms are" cards={false}/>
+}
