@@ -7,6 +7,7 @@ import widgets/tooltips { Tooltips }
 import ./about { About, Account }
 import ./bench { Bench }
 import ./controls
+import ./keepsake
 import ./keys
 import ./panel { Caption, Tally, Toolbar }
 import ./plate { Plate }
@@ -61,6 +62,7 @@ fn play_until_gpu_is_lost(edit work: Bench, canvas: HTMLCanvasElement) {
     }
 
     work.draw(canvas, edit on_gpu)
+    if keepsake.is_wanted { keepsake.save(work.portrait(on_gpu)) }
     @tally = Tally.of(work.cast)
     if controls.shows_about { @accounts = about.accounts_of(work.cast.melt) }
   }

@@ -1,4 +1,4 @@
-import test_tabs { BrowserTab, TestColor, css, open_blank_tab, open_tab, wait }
+import test_tabs { BrowserTab, TestColor, css, becomes_true, open_blank_tab, open_tab, wait }
 
 with test_tabs
 
@@ -245,6 +245,19 @@ test "the ledger adds up for both ingredients, and each solid has mostly its own
   expect ledger_column(tab, 2)[3] > silver[3] and tab.is_visible("Where the atoms are")
   tab.click("Close")
   expect not tab.is_visible("Where the atoms are")
+}
+
+test "a saved picture is a PNG of the whole strip, and isn't blank" {
+  set_time_limit(480s)
+  tab = open_page()
+  tab.click("Save a picture of the whole strip")
+  expect becomes_true(5s, () => tab.downloads().size == 1)
+  saved = tab.downloads()[0]
+  expect saved.name == "stripes.png" and saved.body[1..].starts_with("PNG")
+
+  // The header has its width and height, at two pixels for each column and lane.
+  expect 2200 < (saved.body.be32(16) else 0) < 2400 and saved.body.be32(20) == 1024
+  expect saved.body.size > 200_000
 }
 
 test "a pause holds the picture still" {

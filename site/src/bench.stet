@@ -1,5 +1,6 @@
 // The workbench, which joins the controls and the student to the casting and its picture.
 import browser
+import graphics { Texture }
 import shading { vec2 }
 import ./badges
 import ./camera { Camera, Dolly }
@@ -56,9 +57,27 @@ fn Bench.follow_hand(edit self) {
   @dolly.glide(controls.zoom, vec2(F32(lead), if @hand is some(hand) { F32(hand.y) } else { y }))
 }
 
+fn Bench.scene(self, lens: Camera) -> Scene {
+  Scene { lens, look: controls.look, time: F32(@cast.steps) / 60 }
+}
+
 pub fn Bench.draw(self, canvas: HTMLCanvasElement, edit on_gpu: Plate) {
   lens = @camera(canvas)
   on_gpu.catch_up(@cast)
-  picture = Scene { lens, look: controls.look, time: F32(@cast.steps) / 60 }
-  picture.draw(canvas, on_gpu, badges.all(@cast, @hand, controls.shows_marks, lens))
+  @scene(lens).draw(canvas, on_gpu, badges.all(@cast, @hand, controls.shows_marks, lens))
+}
+
+// Every GPU allows a picture that's this wide.
+const widest_picture = 8192
+
+// The whole strip in one row, from its start to the melt. A short one gets more pixels.
+pub fn Bench.portrait(self, on_gpu: Plate) -> Texture {
+  size = vec2(F32(front.longest_lead) + 70 - on_gpu.start, camera.mold_width)
+  pixel = max(size.x / widest_picture, 0.5)
+  lens = Camera { corner: vec2(on_gpu.start, 0), size, pixel, is_turned: false }
+  @scene(lens).to_texture(
+    on_gpu,
+    (size.x / pixel).to_int_clamped(1, widest_picture),
+    (size.y / pixel).to_int_clamped(1, widest_picture),
+  )
 }

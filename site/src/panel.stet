@@ -5,6 +5,7 @@ import ./camera
 import ./casting { Casting }
 import ./controls
 import ./front
+import ./keepsake
 import ./solid { Look }
 
 pub data Tally { stripes: Int = 0, forks: Int = 0, endings: Int = 0 }
@@ -82,6 +83,14 @@ pub view Toolbar() {
         on.zoom={controls.zoom_by(value)}
       />
     </div>
+    <button
+      class="ghost icon"
+      aria-label="Save a picture of the whole strip"
+      data-tip="Save a picture of the whole strip"
+      on.click={keepsake.ask()}
+    >
+      <Icon name={icons.camera}/>
+    </button>
     <Toggle
       label="How it works"
       icon={icons.info}

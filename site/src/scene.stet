@@ -1,7 +1,7 @@
 // Draws the picture.
 import browser
 import gpu
-import graphics { Frame }
+import graphics { Extent, Frame, RenderPass, Sampler, Texture }
 import shading { Rgb, Vec2, black, exp, noise, rgb, smoothstep, sqrt, vec2 }
 import ./badges { Badge }
 import ./camera { Camera, mold_width, wall_width }
@@ -19,7 +19,7 @@ pub data Scene { lens: Camera, look: Look, time: F32 }
 
 pub fn Scene.draw(self, canvas: HTMLCanvasElement, source: Plate, overlay: [Badge]) {
   Frame.new(canvas).render_to_screen(black, (edit pass) => {
-    pass.fill(pixel => expose(@light_at(@lens.place(pixel.uv), source)))
+    @fill(edit pass, source)
     pass.draw_quads(
       gpu.Buffer.of(overlay),
       :alpha,
@@ -27,6 +27,21 @@ pub fn Scene.draw(self, canvas: HTMLCanvasElement, source: Plate, overlay: [Badg
       (pixel, badge) => badge.color_at(pixel.position_2d()),
     )
   })
+}
+
+pub fn Scene.to_texture(self, source: Plate, width: Extent, height: Extent) -> Texture {
+  graphics.create_texture_by_drawing(
+    width,
+    height,
+    black.opaque(),
+    (edit pass) => @fill(edit pass, source),
+    format: :rgba8,
+    sampler: Sampler { mipmaps: false },
+  )
+}
+
+fn Scene.fill(self, edit pass: RenderPass, source: Plate) {
+  pass.fill(pixel => expose(@light_at(@lens.place(pixel.uv), source)))
 }
 
 fn Scene.light_at(self, place: Vec2, source: Plate) -> Rgb {
