@@ -186,6 +186,20 @@ test "from far away the whole strip shows, and a long one wraps into rows" {
   expect shows_stripes(tab, 700, 100) and shows_melt(tab, 790, 400)
 }
 
+// The GPU's copy of the strip is a ring, so this goes on until just after that has wrapped around.
+// The student's work that it held there froze slowly, and isn't red.
+test "after 8,192 columns, the picture is still of what has just frozen" {
+  set_time_limit(900s)
+  tab = open_page()
+  tab.click("Let the student work")
+  tab.click("Speed tint")
+  tab.type("Speed", "100")
+  pass_time(tab, 91s)
+  for x in [100, 450] {
+    expect colors_down(tab, x, 300).any(seen => seen.r > 200 and seen.g < 140)
+  }
+}
+
 // How many times the solid changes down a line of 120 pixels.
 fn count_edges(tab: BrowserTab) -> Int {
   is_bright = List.filled_by(30, k => color(tab, 60, 200 + 4 * k).b > 90)

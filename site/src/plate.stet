@@ -1,7 +1,7 @@
 // The GPU's copy of the casting, which the shaders read. It can be made afresh at any time.
 import gpu
 import graphics { Grid, Sampler, Texture }
-import shading { Rgba, Vec2, mix, vec2 }
+import shading { Rgba, Vec2, mix, modulo, vec2 }
 import ./casting { Casting }
 import ./melt
 import ./mold { lanes }
@@ -24,7 +24,7 @@ pub type Plate {
   copied: List<Size>,
   shores: Grid<Shore>,
   liquid: Grid<F32>,
-  pub readonly scroll: F32 = 0.0,
+  scroll: F32 = 0.0,
   pub readonly start: F32 = 0.0,
 }
 
@@ -120,6 +120,11 @@ pub fn Plate.shore(self, y: F32) -> Shore {
 // The liquid's excess of copper, at a distance ahead of the front.
 pub fn Plate.excess_copper(self, ahead: F32, y: F32) -> F32 {
   @liquid.sample(vec2(ahead / liquid_columns, y / F32(lanes)), mix)
+}
+
+// The same place, in coordinates that move with the strip. A texture that's drawn by them stays put.
+pub fn Plate.on_strip(self, place: Vec2) -> Vec2 {
+  vec2(modulo(place.x + @scroll, strip_size.x), place.y)
 }
 
 // The solid at one place. `inset` and `speed` are as in a strip's cell, and `gradient` is how the

@@ -73,7 +73,7 @@ fn Scene.alloy_at(self, place: Vec2, source: Plate) -> Rgb {
   grain = source.grain(place)
   behind = max(-ahead, 0)
   cooled = rgb(1 - exp(-behind / 40), 1 - exp(-behind / 50), 1 - exp(-behind / 75))
-  frozen = solid.color(@look, grain, place + vec2(source.scroll, 0), pixel) * cooled
+  frozen = solid.color(@look, grain, source.on_strip(place), pixel) * cooled
     + solid.embers(grain, behind, pixel)
   if behind > 10 { return frozen }
 
