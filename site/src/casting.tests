@@ -84,3 +84,13 @@ test "however it's handled, the front keeps a sane number of stripes" (seed: u32
     expect casting.stripes.all.all(stripe => 0.0 <= stripe.hunger <= 3.5)
   }
 }
+
+test "any steady pull settles into stripes that neither fork nor end" {
+  set_time_limit(240s)
+  pull = each(slowest_pull, 0.22, 0.3, 0.7, 1.0, fastest_pull)
+  var casting = Casting(2)
+  while casting.front.furnace < 700.0 { casting.step(pull, none) }
+  settled = casting.marks.size
+  while casting.front.furnace < 1100.0 { casting.step(pull, none) }
+  expect casting.marks.size == settled
+}
