@@ -21,6 +21,8 @@ pub type Casting {
   pub readonly endings: Int = 0,
   pub readonly steps: Size = 0,
 } where insets.size == lanes
+  // No step changes what has frozen, or swaps the strip for another.
+  claim every method { @strip.continues(old @strip) }
 
 pub fn Casting.new(seed: u32) -> Casting {
   Casting { melt: Melt(), stripes: Stripes(seed), front: Front(), strip: Strip() }

@@ -7,7 +7,8 @@ const silver_rich = rgb(0.7, 1.3, 2.4)
 
 // `ahead` is the distance from the front, and `foot` is the y of the nearest point on it.
 pub fn color(source: Plate, place: Vec2, ahead: F32, foot: F32, time: F32) -> Rgb {
-  currents(place, max(place.x - source.shore(place.y).lead, 0) * 0.85, time) + plumes(source, ahead, foot, time)
+  currents(place, max(place.x - source.shore(place.y).lead, 0) * 0.85, time)
+    + plumes(source, ahead, foot, time)
 }
 
 // The melt gets hotter away from the front, and slowly churns. That's only for show.

@@ -122,7 +122,8 @@ pub fn Plate.excess_copper(self, ahead: F32, y: F32) -> F32 {
   @liquid.sample(vec2(ahead / liquid_columns, y / F32(lanes)), mix)
 }
 
-// The same place, in coordinates that move with the strip. A texture that's drawn by them stays put.
+// The same place, in coordinates that move with the strip. A texture that's drawn by them stays
+// put.
 pub fn Plate.on_strip(self, place: Vec2) -> Vec2 {
   vec2(modulo(place.x + @scroll, strip_size.x), place.y)
 }

@@ -28,15 +28,17 @@ pub fn speed_of(frozen: Cell) -> F64 { F64(frozen / 256) / 255.0 * top_speed }
 
 pub type Strip { cells: List<Cell>, pub readonly lengths: List<Size> }
   where cells.size == lanes * kept_columns and lengths.size == lanes
-  // A frozen cell never changes and never melts. It's only forgotten, once it's far behind.
-  claim every method {
-    every lane: Lane {
-      @lengths[lane] >= (old @lengths)[lane]
-        and every column in max(@lengths[lane] - kept_columns, 0)..(old @lengths)[lane] {
-          @at(lane, column) is not none and @at(lane, column) == old @at(lane, column)
-        }
-    }
+  claim every method { @continues(old self) }
+
+// No frozen cell has changed or melted. One may have been forgotten, but only if it's far behind.
+pub spec fn Strip.continues(self, was: Strip) -> Bool {
+  every lane: Lane {
+    @lengths[lane] >= was.lengths[lane]
+      and every column in max(@lengths[lane] - kept_columns, 0)..was.lengths[lane] {
+        @at(lane, column) is not none and @at(lane, column) == was.at(lane, column)
+      }
   }
+}
 
 pub fn Strip.new() -> Strip {
   Strip { cells: List.filled(lanes * kept_columns, u16(0)), lengths: List.filled(lanes, 0) }
