@@ -4,6 +4,7 @@
 // From far away there's room for more than the mold's width, so the strip wraps as text does. The
 // front is in the bottom row, and each row above it is older.
 import shading { Vec2, vec2 }
+import ./front
 import ./mold
 
 pub const mold_width: F32 = F32(mold.width)
@@ -14,8 +15,9 @@ const row_pitch: F32 = mold_width + wall_width
 pub const closest_zoom: F32 = 4
 const most_rows = 3
 
-// This much of the window is ahead of the furnace.
-const melt_share: F32 = 0.3
+// How much of the mold a window shows ahead of the furnace, given how much it shows in all at the
+// usual zoom. Even a square window has room for the longest bulge.
+fn melt_length(usual_length: F32) -> F32 { max(0.3 * usual_length, F32(front.longest_lead)) }
 
 // `corner` is the window's top left, and `size` is how much of the mold it shows. `pixel` is the
 // size of one pixel. In a tall window the picture is turned, so the front climbs.
@@ -25,14 +27,15 @@ pub data Camera { corner: Vec2, size: Vec2, pixel: F32, is_turned: Bool }
 pub fn Camera.new(width: Int, height: Int, zoom: F32 = 1, focus: Vec2 = Vec2.zero()) -> Camera {
   (long, short) = (F32(max(max(width, height), 1)), F32(max(min(width, height), 1)))
   size = vec2(long / short, 1) * mold_width / zoom
+  ahead = melt_length(size.x * zoom)
   spare = size.y - mold_width
   far_corner = if zoom > 1 {
     vec2(
-      melt_share * size.x + focus.x * min(zoom - 1, 1),
+      ahead / zoom + focus.x * min(zoom - 1, 1),
       (focus.y + size.y / 2).clamp(size.y, mold_width),
     )
   } else {
-    vec2(melt_share * size.x * zoom, mold_width + min(spare / 2, wall_width))
+    vec2(ahead, mold_width + min(spare / 2, wall_width))
   }
 
   Camera { corner: far_corner - size, size, pixel: size.y / short, is_turned: height > width }
@@ -55,7 +58,7 @@ pub fn Camera.to_window(self, place: Vec2) -> Vec2 {
 // The closest zoom that shows a strip of this length, with some room for it to grow.
 pub fn Camera.zoom_to_fit(self, length: F32) -> F32 {
   usual_length = @size.x / @size.y * mold_width
-  needed = length + usual_length * (melt_share + 0.2)
+  needed = length + melt_length(usual_length) + 0.2 * usual_length
   var best = zoom_for_rows(most_rows)
   for rows in 1..most_rows {
     best = max(best, min(zoom_for_rows(rows), F32(rows) * usual_length / needed))

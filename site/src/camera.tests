@@ -4,6 +4,10 @@ test "a wide window has the mold from wall to wall, with the melt on the right" 
   expect camera.place(vec2(0.95, 1)) == vec2(256, 512)
 }
 
+test "a square window has room for the longest bulge" {
+  expect F64(Camera(500, 500).place(vec2(1, 0)).x) == front.longest_lead
+}
+
 test "a tall window has the melt at the top" {
   place = Camera(500, 1000).place(vec2(0.25, 0.05))
   expect place.x.is_near(256, 0.01) and place.y == 128
