@@ -187,16 +187,19 @@ test "from far away the whole strip shows, and a long one wraps into rows" {
 }
 
 // The GPU's copy of the strip is a ring, so this goes on until just after that has wrapped around.
-// The student's work that it held there froze slowly, and isn't red.
+// What it held before in these lanes froze slowly, and isn't red.
 test "after 8,192 columns, the picture is still of what has just frozen" {
   set_time_limit(900s)
   tab = open_page()
   tab.click("Let the student work")
   tab.click("Speed tint")
   tab.type("Speed", "100")
+
+  // With a bulge, some lanes wrap well before the others.
+  hold_pointer(tab, 780.0, 430.0)
   pass_time(tab, 91s)
   for x in [100, 450] {
-    expect colors_down(tab, x, 300).any(seen => seen.r > 200 and seen.g < 140)
+    expect colors_down(tab, x, 420).any(seen => seen.r > 200 and seen.g < 140)
   }
 }
 
