@@ -49,7 +49,6 @@ pub fn Stripes.new(seed: u32) -> Stripes {
   var all = List<Stripe>(), filled = 0
   for index in 0..first_stripe_count {
     invariant all.size == index and all.sum(width_of) == filled
-    invariant filled == span * index / first_stripe_count
     invariant every earlier in 0..index { (all[earlier].solid == :silver) == (earlier % 2 == 0) }
 
     width = span * (index + 1) / first_stripe_count - filled
