@@ -197,7 +197,7 @@ test "after 8,192 columns, the picture is still of what has just frozen" {
 
   // With a bulge, some lanes wrap well before the others.
   hold_pointer(tab, 780.0, 430.0)
-  pass_time(tab, 91s)
+  pass_time(tab, 93s)
   for x in [100, 450] {
     expect colors_down(tab, x, 420).any(seen => seen.r > 200 and seen.g < 140)
   }
