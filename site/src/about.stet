@@ -30,9 +30,9 @@ pub view About(accounts: List<Account>, on.close) {
       <button class="small" on.click={on.close()}>"Close"</button>
     </header>
     <p>
-      "A melt of silver and copper freezes into two solids at once. A silver stripe rejects copper, "
-      "which glows gold ahead of it, and a copper stripe rejects silver, which glows blue. Each "
-      "feeds on what drifts over from its neighbors."
+      "A melt of silver and copper freezes into two solids at once. A silver stripe rejects "
+      "copper, which glows gold ahead of it, and a copper stripe rejects silver, which glows "
+      "blue. Each feeds on what drifts over from its neighbors."
     </p>
     <p>
       "Pull faster, and there's no time for that to reach the middle of a wide stripe. It starves, "
