@@ -71,6 +71,16 @@ test "the newest cells are of the stripes that are at the front" {
   }
 }
 
+// The first of these once pressed a stripe down to nothing, in its 71st step.
+test "the hardest pull leaves every stripe some width, so two of one solid never touch" {
+  hand = Hand { y: each(0.0, 256.0, 512.0), lead: each(230.0, -230.0) }
+  var casting = Casting(2)
+  for _ in 0..200 {
+    casting.step(fastest_pull, hand)
+    expect casting.stripes.all.all(stripe => from_ticks(stripe.width) >= 1.0 / 16.0)
+  }
+}
+
 data Move { pull: u8, y: u8, lead: i8, is_held: Bool }
 type Moves = List<Move> where it.size <= 6
 

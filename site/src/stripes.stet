@@ -9,6 +9,10 @@ pub const crowded = 0.4
 pub const sliver = ticks_per_lane / 6
 pub const narrowest_split = 3 * ticks_per_lane
 
+// Until it ends, a stripe is never pressed thinner than this. That's less than a sliver or a new
+// bud, but enough to freeze some atoms at the slowest creep.
+pub const thinnest = ticks_per_lane / 16
+
 // A fork's branches start hungry, which gives them time to push their neighbors aside. Two stripes
 // that have just joined start well fed, which gives them time to narrow.
 const hunger_after_fork = 1.4
@@ -34,6 +38,9 @@ pub type Stripes { pub readonly all: List<Stripe> }
   // The two solids alternate, and fill the front from wall to wall.
   claim every index in 1..@all.size { @all[index - 1].solid != @all[index].solid }
   claim @all.sum(width_of) == span
+
+  // Every stripe has some width, or its two neighbors would touch.
+  claim every stripe in @all { stripe.width >= thinnest > 0 }
 
   // Nothing but its fate can add a stripe, remove one, or change what it's made of.
   claim every method except [settle] {
@@ -67,7 +74,7 @@ pub fn Stripes.move_edge(edit self, index: Size, ticks: Int) {
   require index + 1 < @all.size
   claim every other in 0..@all.size { identical(@all[other].hunger, (old @all)[other].hunger) }
 
-  moved = ticks.clamp(-@all[index].width, @all[index + 1].width)
+  moved = ticks.clamp(thinnest - @all[index].width, @all[index + 1].width - thinnest)
   @all[index].width += moved
   @all[index + 1].width -= moved
 }

@@ -2,7 +2,7 @@ fn solids_near(stripes: Stripes, index: Int) -> List<Solid> {
   stripes.all[(index - 1)..(index + 4)].map(stripe => stripe.solid)
 }
 
-// Squeezes a stripe flat, by moving whichever of its edges isn't a wall.
+// Squeezes a stripe as thin as it will go, by moving whichever of its edges isn't a wall.
 fn squeeze(edit stripes: Stripes, index: Size) {
   if index == 0 { stripes.move_edge(0, -span) } else { stripes.move_edge(index - 1, span) }
 }
@@ -24,6 +24,13 @@ test "a new bud isn't squeezed out before it has had time to grow" {
   _ = stripes.settle(10)
   squeeze(edit stripes, 11)
   expect stripes.settle(11) == :carries_on
+}
+
+test "an edge stops short of the next one, and of a wall" {
+  (edge, ticks, pressed) = each((9, span, 10), (10, -span, 10), (0, -span, 0), (78, span, 79))
+  var stripes = Stripes(1)
+  stripes.move_edge(edge, ticks)
+  expect stripes.all[pressed].width == ticks_per_lane / 16
 }
 
 test "a crowded stripe ends only once it's a sliver, and its neighbors join" {
