@@ -39,6 +39,9 @@ task find_gpu {
 task play {
   run while @screen is some(canvas)
 
+  // A second bench would start a new strip.
+  claim Bench.new.calls.size <= 1
+
   var work = Bench(u32(Random.below(1_000_000_000)))
   loop {
     _ = await Window.next_frame()

@@ -22,6 +22,8 @@ pub type Bench {
   hand: Hand? = none,
   dolly: Dolly = Dolly {},
 }
+  // The casting is never swapped for another.
+  claim every method { @cast.continues(old @cast) }
 
 pub fn Bench.new(seed: u32) -> Bench {
   Bench { cast: student.head_start(seed, head_start_columns), seed }

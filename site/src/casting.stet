@@ -1,10 +1,12 @@
 // The whole of the world's state, and the step that moves it on. Nothing here draws.
 import ./front { Front, Hand, stretch }
-import ./melt { Melt, Pairs, Stirring }
+import ./growth
+import ./melt { Melt, Stirring }
 import ./mold { Lane, from_ticks, lanes, ticks_per_lane }
 import ./strip { Strip }
-import ./stripes { Fate, Stripes }
+import ./stripes { Fate, Stripe, Stripes, fate_in_turn, settled_from }
 import ./tips { Tip }
+import ./uptake
 
 // Where a stripe split or ended, and in which step.
 pub data Mark { fate: Fate, column: F64, y: F64, step: Int }
@@ -21,8 +23,25 @@ pub type Casting {
   pub readonly endings: Int = 0,
   pub readonly steps: Size = 0,
 } where insets.size == lanes
-  // No step changes what has frozen, or swaps the strip for another.
-  claim every method { @strip.continues(old @strip) }
+  claim every method { @continues(old self) }
+
+  // Other modules can change a casting only by a whole step. In one, each stripe grows by its own
+  // tip, and then meets its own fate.
+  claim every pub method {
+    any grown: Stripes {
+      growth.has_grown(old @stripes, grown, old @melt, @front) and @has_settled(old self, grown.all)
+    }
+  }
+
+  // Each solid gains just the atoms that its stripes have advanced over.
+  claim every pub method {
+    uptake.has_frozen(old @melt, @melt, tips.all(@stripes.all), @front)
+  }
+
+// Nothing that had frozen has changed or been lost: no cell, no atom and no part of the front.
+pub spec fn Casting.continues(self, was: Casting) -> Bool {
+  @strip.continues(was.strip) and @melt.continues(was.melt) and @front.continues(was.front)
+}
 
 pub fn Casting.new(seed: u32) -> Casting {
   Casting { melt: Melt(), stripes: Stripes(seed), front: Front(), strip: Strip() }
@@ -32,39 +51,62 @@ pub fn Casting.new(seed: u32) -> Casting {
 pub fn Casting.step(edit self, pull: F64, hand: Hand?) {
   @steps += 1
   @front.step(pull, hand)
-  jostle(edit @stripes, @melt, @front)
-  feed(edit @stripes, @melt, @front)
+  growth.grow(edit @stripes, @melt, @front)
   @settle()
-  for tip in tips.all(@stripes.all) {
-    take_up_liquid(edit @melt, tip, @front)
-    @lay_cells(tip)
-  }
-
+  row = tips.all(@stripes.all)
+  uptake.freeze(edit @melt, row, @front)
+  for tip in row { @lay_cells(tip) }
   diffuse(edit @melt, @front)
 }
 
 // ## The stripes
 
-fn jostle(edit row: Stripes, liquid: Melt, shape: Front) {
-  all = tips.all(row.all)
-  for index in 1..all.size {
-    row.move_edge(index - 1, tips.edge_shift(all[index - 1], all[index], liquid, shape))
-  }
+// Each stripe of `grown` has met its fate, and just those that split or ended have been counted
+// and marked. The older marks are as they were, until the strip under them is forgotten.
+spec fn Casting.has_settled(self, was: Casting, grown: [Stripe]) -> Bool {
+  marked = was.marks + marks_from(grown, tips.all(grown), 0, @front, @steps)
+  identical(@stripes.all[..], settled_from(grown, 0))
+    and @forks == was.forks + count_from(grown, 0, :splits)
+    and @endings == was.endings + count_from(grown, 0, :ends)
+    and identical(
+      @marks[..],
+      marked.filter(mark => mark.column > @front.furnace - F64(strip.kept_columns)),
+    )
 }
 
-fn feed(edit row: Stripes, liquid: Melt, shape: Front) {
-  spec own_tips = tips.all(old row.all)
-  claim row.all.size == own_tips.size
-  claim every index in 0..own_tips.size {
-    identical(row.all[index].hunger, own_tips[index].next_hunger(liquid, shape))
-  }
+// The marks of the stripes from `first` on. Each is on the front, at the middle of its stripe.
+spec fn marks_from(row: [Stripe], own_tips: [Tip], first: Int, shape: Front, step: Size) -> [Mark] {
+  require 0 <= first <= row.size == own_tips.size
+  decreases row.size - first
 
-  for index, tip in tips.all(row.all) { row.set_hunger(index, tip.next_hunger(liquid, shape)) }
+  if first == row.size { return [] }
+  later = marks_from(row, own_tips, first + 1, shape, step)
+  fate = fate_in_turn(row, first)
+  if fate == :carries_on { return later }
+  middle = own_tips[first].top + row[first].width / 2
+  later + [Mark { fate, column: shape.reach_at(middle), y: from_ticks(middle), step }]
+}
+
+spec fn count_from(row: [Stripe], first: Int, fate: Fate) -> Int {
+  require 0 <= first <= row.size
+
+  range_list(first, row.size).count(index => fate_in_turn(row, index) == fate)
 }
 
 // This works from the last stripe to the first, so a change doesn't renumber those still to come.
 fn Casting.settle(edit self) {
+  spec grown = old @stripes.all
+  claim @has_settled(old self, grown)
+
   for index, tip in reverse tips.all(@stripes.all) {
+    invariant identical(@stripes.all[..], settled_from(grown, index))
+    invariant @forks == old @forks + count_from(grown, index, :splits)
+    invariant @endings == old @endings + count_from(grown, index, :ends)
+    invariant identical(
+      @marks[..],
+      old @marks + marks_from(grown, tips.all(grown), index, @front, @steps),
+    )
+
     fate = @stripes.settle(index)
     match fate {
       :carries_on => continue
@@ -80,20 +122,7 @@ fn Casting.settle(edit self) {
   @marks.retain(mark => mark.column > forgotten)
 }
 
-// ## Freezing
-
-// A tip freezes its own share of each lane that it covers.
-fn take_up_liquid(edit liquid: Melt, tip: Tip, shape: Front) {
-  for lane in (tip.top / ticks_per_lane)..tip.bottom().ceil_div(ticks_per_lane) {
-    covered = min(tip.bottom(), (lane + 1) * ticks_per_lane) - max(tip.top, lane * ticks_per_lane)
-    liquid.freeze(lane, tip.stripe.solid, pairs_in(from_ticks(covered) * shape.advance[lane]))
-  }
-}
-
-fn pairs_in(area: F64) -> Pairs {
-  per_cell = melt.cell_atoms / 2
-  (area / melt.cell_columns * F64(per_cell)).round().to_int_clamped(0, per_cell)
-}
+// ## The strip
 
 fn Casting.lay_cells(edit self, tip: Tip) {
   (first, end) = tip.own_lanes()

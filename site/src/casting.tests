@@ -37,6 +37,17 @@ test "a bulge makes forks under the hand, and a hollow makes endings" {
   expect casting.marks.all(mark => mark.y < 300.0 or mark.fate != fate)
 }
 
+test "a step splits just the stripe that's starving, and ends just the crowded sliver" {
+  var casting = Casting(1)
+  casting.stripes.set_hunger(10, 2.5)
+  casting.stripes.set_hunger(40, 0.1)
+  casting.stripes.move_edge(39, mold.span)
+  casting.step(usual_pull, none)
+  expect casting.marks.map(mark => (mark.fate, mark.y.round()))
+    == [(Fate.ends, 262.0), (Fate.splits, 67.0)]
+  expect casting.forks == 1 and casting.endings == 1 and casting.stripes.all.size == 80
+}
+
 // The area of the strip that's drawn as copper, and its whole area.
 fn drawn_areas(casting: Casting) -> (F64, F64) {
   var copper = 0.0, whole = 0.0

@@ -28,6 +28,12 @@ pub type Front {
   pub readonly reach: List<F64> = List.filled(lanes, 0.0),
   pub readonly advance: List<F64> = List.filled(lanes, 0.0),
 } where reach.size == lanes and advance.size == lanes
+  claim every method { @continues(old self) }
+
+// No lane has gone back, which would look as if the strip had melted.
+pub spec fn Front.continues(self, was: Front) -> Bool {
+  every lane: Lane { not (@reach[lane] < was.reach[lane]) }
+}
 
 pub fn Front.new() -> Front { Front {} }
 

@@ -34,9 +34,12 @@ pub type Melt {
   claim @cells.sum(silver_of) + @in_silver_solid.silver + @in_copper_solid.silver == @pairs_poured
 
   // No solid ever gives an atom back, so the books can't be balanced by a debt.
-  claim every method {
-    keeps(old @in_silver_solid, @in_silver_solid) and keeps(old @in_copper_solid, @in_copper_solid)
-  }
+  claim every method { @continues(old self) }
+
+// Each solid still has all the atoms that it had.
+pub spec fn Melt.continues(self, was: Melt) -> Bool {
+  keeps(was.in_silver_solid, @in_silver_solid) and keeps(was.in_copper_solid, @in_copper_solid)
+}
 
 spec fn keeps(was: Amounts, now: Amounts) -> Bool {
   now.silver >= was.silver and now.copper >= was.copper
@@ -62,6 +65,10 @@ pub fn Melt.in_solid(self, solid: Solid) -> Amounts {
   if solid == :silver { @in_silver_solid } else { @in_copper_solid }
 }
 
+pub spec fn Melt.atoms_in(self, solid: Solid) -> Int {
+  @in_solid(solid).silver + @in_solid(solid).copper
+}
+
 // How much richer in copper a cell is than fresh melt, from -0.5 to 0.5.
 pub fn Melt.excess_copper(self, lane: Lane, ahead: Depth) -> F64 {
   F64(@cells[lane * depth + ahead]) / F64(cell_atoms) - 0.5
@@ -72,10 +79,10 @@ pub fn Melt.excess_copper(self, lane: Lane, ahead: Depth) -> F64 {
 // Freezes a sliver of a lane's first cell. The solid takes seven atoms of its own ingredient for
 // each of the other, as far as the cell has them, and what it rejects stays in the liquid.
 pub fn Melt.freeze(edit self, lane: Lane, solid: Solid, pairs: Pairs) {
-  spec was = old @in_solid(solid)
-  claim @in_solid(solid).silver + @in_solid(solid).copper == was.silver + was.copper + 2 * pairs
+  claim @atoms_in(solid) == old @atoms_in(solid) + 2 * pairs
   claim @in_solid(solid.other()) == old @in_solid(solid.other())
   claim @pairs_poured == old @pairs_poured + pairs
+  claim every cell in 0..@cells.size { cell / depth == lane or @cells[cell] == (old @cells)[cell] }
 
   atoms = 2 * pairs
   first = lane * depth

@@ -50,6 +50,13 @@ pub type Stripes { pub readonly all: List<Stripe> }
 
 fn width_of(stripe: Stripe) -> Int { stripe.width }
 
+// The tick at which a stripe begins. One past the last stripe, it's the far wall.
+pub spec fn top_of(row: [Stripe], index: Int) -> Int {
+  require 0 <= index <= row.size
+
+  row[..index].sum(width_of)
+}
+
 const first_stripe_count = 80
 
 pub fn Stripes.new(seed: u32) -> Stripes {
@@ -72,11 +79,26 @@ fn random_vigor(seed: Int) -> F64 { 0.86 + 0.28 * F64(random(seed)) }
 // Moves the edge between a stripe and the next, as far as they have room for.
 pub fn Stripes.move_edge(edit self, index: Size, ticks: Int) {
   require index + 1 < @all.size
-  claim every other in 0..@all.size { identical(@all[other].hunger, (old @all)[other].hunger) }
+  spec was = old @all
+  claim differ_only_in_width(was, @all)
+  claim every other in 0..(was.size + 1) {
+    other == index + 1 or top_of(@all, other) == top_of(was, other)
+  }
+
+  claim top_of(@all, index + 1) == min(
+    max(top_of(was, index + 1) + ticks, top_of(was, index) + thinnest),
+    top_of(was, index + 2) - thinnest,
+  )
 
   moved = ticks.clamp(thinnest - @all[index].width, @all[index + 1].width - thinnest)
   @all[index].width += moved
   @all[index + 1].width -= moved
+}
+
+pub spec fn differ_only_in_width(was: [Stripe], now: [Stripe]) -> Bool {
+  now.size == was.size and every index in 0..was.size {
+    identical(now[index], Stripe { ..was[index], width: now[index].width })
+  }
 }
 
 pub fn Stripes.set_hunger(edit self, index: Size, hunger: F64) {
@@ -98,6 +120,8 @@ pub fn Stripes.settle(edit self, index: Size) -> Fate {
     :ends => is_ending(was, @all, index)
   }
 
+  claim identical(@all[..], after_fate(was, index))
+
   fate = @all[index].fate()
   match fate {
     :carries_on => {}
@@ -112,6 +136,7 @@ pub fn Stripes.settle(edit self, index: Size) -> Fate {
 spec fn is_fork(was: [Stripe], now: [Stripe], index: Int) -> Bool {
   now.size == was.size + 2
     and now[index].solid == was[index].solid == now[index + 2].solid
+    and (every branch in now[index..(index + 3)] { branch.hunger == hunger_after_fork })
     and (every before in 0..index { identical(now[before], was[before]) })
     and (every after in (index + 1)..was.size { identical(now[after + 2], was[after]) })
 }
@@ -124,13 +149,21 @@ spec fn is_ending(was: [Stripe], now: [Stripe], index: Int) -> Bool {
     and (every after in (index + 2)..was.size { identical(now[after - lost], was[after]) })
 }
 
-// A bud of the other solid takes root in the starved middle.
 fn split(edit all: List<Stripe>, index: Size) {
-  Stripe { solid, width, .. } = all[index]
-  branch = width * 31 / 64
-  all[index] = newborn(solid, branch, width)
-  all.insert(index + 1, newborn(solid.other(), width - 2 * branch, width + 1))
-  all.insert(index + 2, newborn(solid, branch, width + 2))
+  (upper, bud, lower) = all[index].branches()
+  all[index] = upper
+  all.insert(index + 1, bud)
+  all.insert(index + 2, lower)
+}
+
+// A bud of the other solid takes root in the starved middle.
+fn Stripe.branches(self) -> (Stripe, Stripe, Stripe) {
+  branch = @width * 31 / 64
+  (
+    newborn(@solid, branch, @width),
+    newborn(@solid.other(), @width - 2 * branch, @width + 1),
+    newborn(@solid, branch, @width + 2),
+  )
 }
 
 fn newborn(solid: Solid, width: Size, seed: Int) -> Stripe {
@@ -146,4 +179,76 @@ fn remove(edit all: List<Stripe>, index: Size) {
     all[heir].width += all.remove(index).width
     all[heir].hunger = hunger_after_join
   }
+}
+
+// ## A model of the fates, for the claims about a whole step
+
+// The whole row, once one stripe has met its fate.
+spec fn after_fate(row: [Stripe], index: Int) -> [Stripe] {
+  require 0 <= index < row.size
+
+  (above, stripe, below) = (row[..index], row[index], row[(index + 1)..])
+  match stripe.fate() {
+    :carries_on => row
+    :splits => {
+      (upper, bud, lower) = stripe.branches()
+      above + [upper, bud, lower] + below
+    }
+    :ends => match (above.last(), below.first()) {
+      (some(upper), some(lower)) => {
+        joined = Stripe { ..widened(widened(upper, stripe), lower), hunger: hunger_after_join }
+        above[..(index - 1)] + [joined] + below[1..]
+      }
+      (some(upper), none) => above[..(index - 1)] + [widened(upper, stripe)]
+      (none, some(lower)) => [widened(lower, stripe)] + below[1..]
+      (none, none) => []
+    }
+  }
+}
+
+spec fn widened(heir: Stripe, gone: Stripe) -> Stripe {
+  Stripe { ..heir, width: min(heir.width + gone.width, span) }
+}
+
+// The row once the stripes from `index` on have met their fates, each in its turn from the last.
+pub spec fn settled_from(row: [Stripe], index: Int) -> [Stripe] {
+  require 0 <= index <= row.size
+  claim result.size >= index
+  decreases row.size - index
+
+  if index == row.size { row } else { after_fate(settled_from(row, index + 1), index) }
+}
+
+// The fate that a stripe meets when its turn comes.
+pub spec fn fate_in_turn(row: [Stripe], index: Int) -> Fate {
+  require 0 <= index < row.size
+
+  settled_from(row, index + 1)[index].fate()
+}
+
+// Taking turns lets no fate spread along the front. A stripe meets the fate that it had at the
+// start, unless the very next one has just ended and left it wider. Even then, it can't split
+// unless it's starving, or end unless it's a crowded sliver.
+pub proof fn fates_are_local(row: [Stripe], index: Int) {
+  require 0 <= index < row.size
+
+  spec fate = fate_in_turn(row, index)
+  claim fate == row[index].fate()
+    or (index + 1 < row.size and fate_in_turn(row, index + 1) == :ends)
+  claim if fate == :splits { row[index].hunger > starving }
+  claim if fate == :ends { row[index].fate() == :ends }
+
+  if index + 1 < row.size { waits_its_turn(row, index + 2) }
+}
+
+// Only the very next stripe can change one whose turn hasn't come.
+proof fn waits_its_turn(row: [Stripe], index: Int) {
+  require 0 <= index <= row.size
+  claim every earlier in 0..(index - 1) {
+    identical(settled_from(row, index)[earlier], row[earlier])
+  }
+
+  decreases row.size - index
+
+  if index < row.size { waits_its_turn(row, index + 1) }
 }

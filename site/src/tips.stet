@@ -2,7 +2,7 @@
 import ./front { Front, stretch }
 import ./melt { Melt, depth }
 import ./mold { Lane, Solid, between_lanes, from_ticks, span, ticks_per_lane }
-import ./stripes { Stripe, crowded }
+import ./stripes { Stripe, crowded, top_of }
 
 // A tip's starvation times its spacing, at the spacing that suits it. Both grow with its width, and
 // starvation grows with speed too, so a faster front is comfortable with finer stripes.
@@ -18,8 +18,7 @@ pub data Tip { stripe: Stripe, top: Size }
 pub fn all(stripes: [Stripe]) -> List<Tip> {
   claim result.size == stripes.size
   claim every index in 0..stripes.size {
-    identical(result[index].stripe, stripes[index])
-      and result[index].top == stripes[..index].sum(stripe => stripe.width)
+    identical(result[index].stripe, stripes[index]) and result[index].top == top_of(stripes, index)
   }
 
   var tips = List<Tip>(), top = 0
@@ -88,16 +87,21 @@ spec fn touches(tip: Tip, lane: Lane) -> Bool {
   tip.top - 2 * ticks_per_lane <= lane * ticks_per_lane <= tip.bottom() + ticks_per_lane
 }
 
-// Nothing matters to a tip's hunger but the liquid and the front in the lanes that it touches.
-pub proof fn hunger_is_local(tip: Tip, melt: Melt, front: Front, melt_2: Melt, front_2: Front) {
-  require every lane: Lane {
+// Two castings have the same liquid and front in the lanes that a tip touches, whatever the rest
+// have.
+spec fn looks_alike(tip: Tip, melt: Melt, front: Front, melt_2: Melt, front_2: Front) -> Bool {
+  every lane: Lane {
     if touches(tip, lane) {
       melt.cells[lane * depth] == melt_2.cells[lane * depth]
         and identical(front.advance[lane], front_2.advance[lane])
         and identical(front.slope(lane), front_2.slope(lane))
     }
   }
+}
 
+// Nothing matters to a tip's hunger but the liquid and the front in the lanes that it touches.
+pub proof fn hunger_is_local(tip: Tip, melt: Melt, front: Front, melt_2: Melt, front_2: Front) {
+  require looks_alike(tip, melt, front, melt_2, front_2)
   require tip.bottom() <= span
   claim identical(tip.next_hunger(melt, front), tip.next_hunger(melt_2, front_2))
 }
@@ -120,5 +124,29 @@ pub fn edge_shift(upper: Tip, lower: Tip, melt: Melt, front: Front) -> Int {
   slope = front.slope_at(lower.top)
   mold.to_ticks(
     front.advance_at(lower.top) * (lean.clamp(-1.0, 1.0) - slope) / (1.0 + slope * slope)
+  )
+}
+
+// Nothing matters to an edge but the two tips beside it, and the lanes that they touch.
+pub proof fn edge_shift_is_local(
+  upper: Tip,
+  lower: Tip,
+  melt: Melt,
+  front: Front,
+  melt_2: Melt,
+  front_2: Front,
+) {
+  require looks_alike(upper, melt, front, melt_2, front_2)
+  require looks_alike(lower, melt, front, melt_2, front_2)
+  require upper.bottom() == lower.top and lower.bottom() <= span
+  claim edge_shift(upper, lower, melt, front) == edge_shift(upper, lower, melt_2, front_2)
+
+  prove identical(upper.push(front), upper.push(front_2))
+  prove identical(lower.push(front), lower.push(front_2))
+  prove identical(front.slope_at(lower.top), front_2.slope_at(lower.top))
+  prove identical(front.advance_at(lower.top), front_2.advance_at(lower.top))
+  prove identical(
+    shortage(melt, upper.stripe.solid, lower.top),
+    shortage(melt_2, upper.stripe.solid, lower.top),
   )
 }

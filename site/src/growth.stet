@@ -1,0 +1,79 @@
+// How the row of stripes grows in a step, before any of them meets its fate: first the edges move,
+// and then each stripe feeds.
+import ./front { Front }
+import ./melt { Melt }
+import ./stripes { Stripe, Stripes, differ_only_in_width, thinnest, top_of }
+import ./tips
+
+pub fn grow(edit row: Stripes, liquid: Melt, shape: Front) {
+  claim has_grown(old row, row, liquid, shape)
+
+  spec was = row
+  jostle(edit row, liquid, shape)
+  spec jostled = row
+  feed(edit row, liquid, shape)
+  prove has_jostled(was.all, jostled.all, liquid, shape)
+    and has_fed(jostled.all, row.all, liquid, shape)
+}
+
+// The edges have moved, the stripes have then fed, and nothing else has happened to them.
+pub spec fn has_grown(was: Stripes, now: Stripes, liquid: Melt, shape: Front) -> Bool {
+  any jostled: Stripes {
+    has_jostled(was.all, jostled.all, liquid, shape)
+      and has_fed(jostled.all, now.all, liquid, shape)
+  }
+}
+
+// Each edge has gone where the two tips beside it sent it, unless it had to stop short of the next
+// edge or a wall. Nothing has changed but the widths.
+spec fn has_jostled(was: [Stripe], now: [Stripe], liquid: Melt, shape: Front) -> Bool {
+  own_tips = tips.all(was)
+  differ_only_in_width(was, now) and every index in 1..was.size {
+    shift = tips.edge_shift(own_tips[index - 1], own_tips[index], liquid, shape)
+    top_of(now, index) == stopped_short(was, now, index, shift)
+  }
+}
+
+// Where a stripe's top edge gets to, if it's sent this far. The edge above it has already moved.
+spec fn stopped_short(was: [Stripe], now: [Stripe], index: Int, shift: Int) -> Int {
+  require 0 < index < was.size == now.size
+
+  (highest, lowest) = (top_of(now, index - 1) + thinnest, top_of(was, index + 1) - thinnest)
+  min(max(top_of(was, index) + shift, highest), lowest)
+}
+
+// Each stripe has the hunger that its own tip gave it, and nothing else has changed.
+spec fn has_fed(was: [Stripe], now: [Stripe], liquid: Melt, shape: Front) -> Bool {
+  own_tips = tips.all(was)
+  now.size == was.size and every index in 0..was.size {
+    identical(now[index], Stripe {
+      ..was[index],
+      hunger: own_tips[index].next_hunger(liquid, shape),
+    })
+  }
+}
+
+fn jostle(edit row: Stripes, liquid: Melt, shape: Front) {
+  claim has_jostled(old row.all, row.all, liquid, shape)
+
+  all = tips.all(row.all)
+  for index in 1..all.size {
+    invariant differ_only_in_width(old row.all, row.all)
+    invariant every later in index..(all.size + 1) {
+      top_of(row.all, later) == top_of(old row.all, later)
+    }
+
+    invariant every done in 1..index {
+      shift = tips.edge_shift(all[done - 1], all[done], liquid, shape)
+      top_of(row.all, done) == stopped_short(old row.all, row.all, done, shift)
+    }
+
+    row.move_edge(index - 1, tips.edge_shift(all[index - 1], all[index], liquid, shape))
+  }
+}
+
+fn feed(edit row: Stripes, liquid: Melt, shape: Front) {
+  claim has_fed(old row.all, row.all, liquid, shape)
+
+  for index, tip in tips.all(row.all) { row.set_hunger(index, tip.next_hunger(liquid, shape)) }
+}

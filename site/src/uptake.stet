@@ -1,0 +1,67 @@
+// How the stripes take up the liquid that the front has advanced over.
+import ./front { Front }
+import ./melt { Melt, Pairs }
+import ./mold { Solid, from_ticks, lanes, span, ticks_per_lane }
+import ./tips { Tip }
+
+pub fn freeze(edit liquid: Melt, row: [Tip], shape: Front) {
+  proved require every tip in row { tip.top < tip.top + tip.stripe.width <= span }
+  claim has_frozen(old liquid, liquid, row, shape)
+  claim liquid.continues(old liquid)
+
+  for done, tip in row {
+    invariant has_frozen(old liquid, liquid, row[..done], shape)
+    invariant liquid.continues(old liquid)
+
+    take_up_liquid(edit liquid, tip, shape)
+  }
+}
+
+// Each solid has gained the atoms that its own stripes advanced over, and no others.
+pub spec fn has_frozen(was: Melt, now: Melt, row: [Tip], shape: Front) -> Bool {
+  every solid: Solid {
+    gain =
+      row.sum(tip => if tip.stripe.solid == solid { atoms_under(tip, lanes, shape) } else { 0 })
+    now.atoms_in(solid) == was.atoms_in(solid) + gain
+  }
+}
+
+// The atoms in the area that a tip advanced over, in the lanes before `end`.
+spec fn atoms_under(tip: Tip, end: Int, shape: Front) -> Int {
+  require 0 <= end <= lanes
+  decreases end
+
+  if end == 0 { return 0 }
+  lane = end - 1
+  covered =
+    min(tip.top + tip.stripe.width, end * ticks_per_lane) - max(tip.top, lane * ticks_per_lane)
+  pairs = if covered > 0 { pairs_in(from_ticks(covered) * shape.advance[lane]) } else { 0 }
+  atoms_under(tip, lane, shape) + 2 * pairs
+}
+
+// A tip freezes its own share of each lane that it covers.
+fn take_up_liquid(edit liquid: Melt, tip: Tip, shape: Front) {
+  proved require tip.top < tip.top + tip.stripe.width <= span
+  spec solid = tip.stripe.solid
+  claim liquid.atoms_in(solid) == old liquid.atoms_in(solid) + atoms_under(tip, lanes, shape)
+  claim liquid.atoms_in(solid.other()) == old liquid.atoms_in(solid.other())
+  claim liquid.continues(old liquid)
+
+  (first, end) = (tip.top / ticks_per_lane, tip.bottom().ceil_div(ticks_per_lane))
+  for lane in first..end {
+    invariant liquid.atoms_in(solid) == old liquid.atoms_in(solid) + atoms_under(tip, lane, shape)
+    invariant liquid.atoms_in(solid.other()) == old liquid.atoms_in(solid.other())
+
+    covered = min(tip.bottom(), (lane + 1) * ticks_per_lane) - max(tip.top, lane * ticks_per_lane)
+    liquid.freeze(lane, tip.stripe.solid, pairs_in(from_ticks(covered) * shape.advance[lane]))
+  }
+
+  prove every beyond in end..(lanes + 1) {
+    atoms_under(tip, beyond, shape) == atoms_under(tip, end, shape)
+  }
+}
+
+fn pairs_in(area: F64) -> Pairs {
+  per_cell = melt.cell_atoms / 2
+  (area / melt.cell_columns * F64(per_cell)).round().to_int_clamped(0, per_cell)
+}
