@@ -1,4 +1,6 @@
 import ./front { fastest_pull, slowest_pull, usual_pull }
+import ./mold { Solid }
+import ./student
 
 fn run(edit casting: Casting, steps: Int, pull: F64, hand: Hand? = none) {
   for _ in 0..steps { casting.step(pull, hand) }
@@ -48,6 +50,25 @@ test "a step splits just the stripe that's starving, and ends just the crowded s
   expect casting.forks == 1 and casting.endings == 1 and casting.stripes.all.size == 80
 }
 
+// How far the strip is from a stripe's edge, a few columns along from a mark.
+fn depth_near(casting: Casting, mark: Mark, columns: F64) -> F64 {
+  (lane, column) = (mark.y.to_int_clamped(0, lanes - 1), (mark.column + columns).to_int_clamped())
+  strip.inset_of(casting.strip.at(lane, column) else panic("it's liquid")).abs()
+}
+
+// One stripe may end beside another that's thin, and leave an edge nearby, so this takes the mean.
+test "in the frozen strip, an edge begins at a fork's mark, and stops at an ending's" {
+  (pull, fate) = each((fastest_pull, Fate.splits), (slowest_pull, Fate.ends))
+  var casting = Casting(1)
+  while casting.front.furnace < 200.0 { casting.step(pull, none) }
+  marks = casting.marks.filter(mark => mark.fate == fate and mark.column < 195.0)
+  expect marks.size > 10
+
+  behind = marks.sum(mark => depth_near(casting, mark, -2.0)) / F64(marks.size)
+  ahead = marks.sum(mark => depth_near(casting, mark, 2.0)) / F64(marks.size)
+  expect if fate == :splits { behind > 2.5 and ahead < 1.5 } else { behind < 0.5 and ahead > 3.0 }
+}
+
 // The area of the strip that's drawn as copper, and its whole area.
 fn drawn_areas(casting: Casting) -> (F64, F64) {
   var copper = 0.0, whole = 0.0
@@ -80,6 +101,49 @@ test "the newest cells are of the stripes that are at the front" {
     expect (strip.inset_of(frozen) > 0.0) == (tip.stripe.solid == :copper)
     expect strip.speed_of(frozen).is_near(usual_pull, 0.01)
   }
+}
+
+// A lane's newest cell froze during the step, so it's of the stripe that was there before or after.
+fn expect_strip_follows_front(casting: Casting, solids_before: [Solid], lengths_before: [Size]) {
+  solids = solids_across(casting)
+  for lane, length in casting.strip.lengths {
+    expect F64(length).is_near(casting.front.reach[lane], 0.5)
+    if length == lengths_before[lane] or solids[lane] != solids_before[lane] { continue }
+    inset = strip.inset_of(casting.strip.at(lane, length - 1) else panic("it has just frozen"))
+    expect if solids[lane] == :copper { inset > -0.02 } else { inset < 0.02 }
+  }
+}
+
+// The solid at the middle of each lane.
+fn solids_across(casting: Casting) -> List<Solid> {
+  var solids = List<Solid>(), bottom = 0
+  for stripe in casting.stripes.all {
+    bottom += stripe.width
+    while solids.size * ticks_per_lane + ticks_per_lane / 2 < bottom { solids.push(stripe.solid) }
+  }
+
+  solids
+}
+
+// This runs until the strip has begun to forget its start.
+test "all through a long shift of the student's, the strip and the marks keep up with the front" {
+  set_time_limit(240s)
+  var casting = Casting(3)
+  while casting.front.furnace < F64(strip.kept_columns + 400) {
+    (solids, lengths) = (solids_across(casting), copy casting.strip.lengths)
+    pose = student.pose(3, casting.steps)
+    casting.step(pose.pull * 1.5, pose.grip())
+    expect_strip_follows_front(casting, solids, lengths)
+    for mark in reverse casting.marks {
+      if mark.step < casting.steps { break }
+      expect mark.column.is_near(
+        F64(casting.strip.lengths[mark.y.to_int_clamped(0, lanes - 1)]),
+        2.0,
+      )
+    }
+  }
+
+  expect 100 < casting.marks.size < casting.forks + casting.endings
 }
 
 // The first of these once pressed a stripe down to nothing, in its 71st step.
