@@ -11,6 +11,9 @@ import ./keepsake
 import ./keys
 import ./panel { Caption, Tally, Toolbar }
 import ./plate { Plate }
+import ./seeds { RandomSeeds, Seeds }
+
+with Seeds = RandomSeeds {}
 
 const step_ms = 1000.0 / 60.0
 
@@ -42,7 +45,7 @@ task play {
   // A second bench would start a new strip.
   claim Bench.new.calls.size <= 1
 
-  var work = Bench(u32(Random.below(1_000_000_000)))
+  var work = Bench(Seeds.next())
   loop {
     _ = await Window.next_frame()
     if @has_gpu == true { await play_until_gpu_is_lost(edit work, canvas) }

@@ -1,33 +1,10 @@
 import test_tabs { BrowserTab, TestColor, css, becomes_true, open_blank_tab, open_tab, wait }
+import ./casting { Casting }
+import ./mold
+import ./tips
+import ./twin { KnownSeed, color, hold_pointer, ledger_column, open_page, pass_time, visit_page }
 
-with test_tabs
-
-// In this window a pixel is one lane high and one column wide, and the furnace is at x = 560.
-fn open_page() -> BrowserTab {
-  tab = open_blank_tab()
-  visit_page(tab)
-  tab
-}
-
-fn visit_page(tab: BrowserTab) {
-  tab.add_gpu()
-  tab.resize(800, 512)
-  tab.set_frame_rate(15)
-  tab.visit("/")
-  pass_time(tab, 200ms)
-}
-
-// The GPU is drawn in software, so only the last frames are drawn.
-fn pass_time(tab: BrowserTab, time: Duration) {
-  tab.set_gpu_drawing(false)
-  wait(time)
-  tab.set_gpu_drawing(true)
-  wait(140ms)
-}
-
-fn color(tab: BrowserTab, x: Int, y: Int) -> TestColor {
-  tab.color_at(css("canvas"), F64(x), F64(y))
-}
+with test_tabs, Seeds = KnownSeed {}
 
 // The colors down a short line, which crosses two or three stripes.
 fn colors_down(tab: BrowserTab, x: Int, y: Int) -> List<TestColor> {
@@ -51,11 +28,6 @@ fn shows_melt(tab: BrowserTab, x: Int, y: Int) -> Bool {
   colors_down(tab, x, y).all(seen => seen.r > 60 and Int(seen.r) > 2 * Int(seen.b))
 }
 
-fn hold_pointer(tab: BrowserTab, x: F64, y: F64) {
-  tab.point_at(css("canvas"), x, y)
-  tab.pointer_down()
-}
-
 test "the page opens on stripes of both solids, with the melt ahead of them" {
   set_time_limit(480s)
   tab = open_page()
@@ -66,51 +38,112 @@ test "the page opens on stripes of both solids, with the melt ahead of them" {
 test "holding the pointer in the melt bends the front out to it" {
   set_time_limit(480s)
   tab = open_page()
-  expect shows_melt(tab, 690, 110)
-  hold_pointer(tab, 780.0, 120.0)
-  pass_time(tab, 5s)
-  expect shows_stripes(tab, 690, 110)
-  expect shows_melt(tab, 690, 380)
+  var cast = twin.pause_student(tab)
+  twin.work_by_hand(tab, edit cast, 8s, speed: 60, pointer: (780.0, 120.0))
+  expect front_x(cast, 120) > 730 and front_x(cast, 400) < 640
+  expect shows_melt(tab, 720, 390)
+  twin.expect_strip_is_shown(tab, cast)
+
+  // These are where the melt would be, if the front were straight.
+  spots = twin.spots_among(cast, 400, k => (100 + k % 40, cast.front.furnace + F64(k / 40)))
+  expect spots.all(spot => twin.looks_copper(spot.color(tab, cast)) == spot.is_copper)
 }
 
-// Holding the pointer at the furnace brings the front there.
+fn front_x(cast: Casting, lane: Int) -> Int { twin.x_of(cast, cast.front.reach[lane]) }
+
 test "each tip glows, and has a plume of the ingredient that it rejects" {
   set_time_limit(480s)
   tab = open_page()
-  hold_pointer(tab, 560.0, 256.0)
-  pass_time(tab, 8s)
+  var cast = twin.pause_student(tab)
+  twin.work_by_hand(tab, edit cast, 15s, speed: 60)
+  var plumes = List<mold.Solid>()
+  for tip in tips.all(cast.stripes.all) {
+    lane = mold.nearest_lane(tip.middle() / mold.ticks_per_lane)
+    if not is_in_plain_view(cast, tip, lane) { continue }
+    x = front_x(cast, lane)
+    is_of_copper = tip.stripe.solid == :copper
 
-  // The hand's ring would be in the way.
-  tab.pointer_up()
-  tab.press("p")
-  pass_time(tab, 100ms)
-  tips = colors_down(tab, 551, 244)
-  plumes = colors_down(tab, 563, 244)
-  expect tips.all(seen => seen.r > 190)
+    // A hot copper tip is orange and a silver one is nearly white.
+    glow = color(tab, x - 9, lane)
+    expect glow.r > 190 and if is_of_copper { glow.b < 60 } else { glow.b > 150 }
 
-  // A hot copper tip is orange and a silver one is nearly white, so the copper one has less blue.
-  behind_blue = tips_behind(tips, plumes, is_blue)
-  behind_gold = tips_behind(tips, plumes, is_gold)
-  expect behind_blue + 40 < behind_gold
-}
-
-// The mean amount of blue in the tips that have a certain plume.
-fn tips_behind(tips: [TestColor], plumes: [TestColor], has_plume: fn(TestColor) -> Bool) -> Int {
-  var blues = List<Int>()
-  for k, plume in plumes {
-    if has_plume(plume) { blues.push(tips[k].b) }
+    // A plume is faint where the neighbors have taken up most of it.
+    if cast.melt.excess_copper(lane, 1).abs() < 0.06 { continue }
+    plume = color(tab, x + 3, lane)
+    expect if is_of_copper { is_blue(plume) } else { is_gold(plume) }
+    plumes.push(tip.stripe.solid)
   }
 
-  expect blues.size >= 2
-  blues.sum() / blues.size
+  expect 2 <= plumes.count(solid => solid == :copper) <= plumes.size - 2
+}
+
+// A tip is wide, is nearly square to the mold, and has no ripple near it.
+fn is_in_plain_view(cast: Casting, tip: tips.Tip, lane: Int) -> Bool {
+  tip.stripe.width > 4 * mold.ticks_per_lane
+    and cast.front.slope(lane).abs() < 0.3
+    and cast.marks.all(mark => cast.steps - mark.step > 50 or (mark.y - F64(lane)).abs() > 25.0)
 }
 
 test "the strip is still there after the GPU has been lost and found" {
   set_time_limit(480s)
   tab = open_page()
+  var cast = twin.pause_student(tab)
+  expect_same_after_losing_gpu(tab, cast)
+
+  // It then goes on from where it was.
+  steps = cast.steps
+  twin.let_student_work(tab, edit cast, 2s)
+  pass_time(tab, 0ms)
+  expect cast.steps > steps + 100
+  twin.expect_strip_is_shown(tab, cast)
+}
+
+// The look changes while there's no GPU, so a frame that was left on the canvas wouldn't pass.
+fn expect_same_after_losing_gpu(tab: BrowserTab, cast: Casting) {
+  spots = twin.spots_in_window(cast)
+  before = spots.map(spot => spot.color(tab, cast))
+  tab.click("Ink")
+  pass_time(tab, 0ms)
+  expect spots.map(spot => spot.color(tab, cast)) != before
+
   tab.lose_gpu(missing_for: 1s)
+  tab.click("Metal")
   pass_time(tab, 3s)
-  expect shows_stripes(tab, 20, 200)
+  expect spots.map(spot => spot.color(tab, cast)) == before
+}
+
+test "the picture is of the frozen cells, and they look the same after the strip has moved on" {
+  set_time_limit(480s)
+  tab = open_page()
+  cast = twin.pause_student(tab)
+  twin.expect_strip_is_shown(tab, cast)
+
+  // These spots have lost their glow, and will still be in the window.
+  spots = twin.spots_in_window(cast, from_x: 150)
+    .filter(spot => F64(spot.column) < cast.front.reach[spot.lane] - 300.0)
+  before = spots.map(spot => spot.color(tab, cast))
+  expect spots.size >= 20
+
+  // Pixels can only be compared if the strip has moved by a whole number of them, near enough.
+  var later = copy cast, moved = 0.0
+  while moved < 30.0 or not moved.is_near(moved.round(), 0.05) {
+    twin.let_student_work(tab, edit later, 70ms)
+    moved = later.front.furnace - cast.front.furnace
+  }
+
+  pass_time(tab, 0ms)
+  twin.expect_strip_is_shown(tab, later)
+
+  // The last twentieth of a pixel can shift a gleam, so this takes the mean.
+  var change = 0
+  for k, spot in spots {
+    seen = color(tab, spot.x(cast) - moved.round().to_int_clamped(), spot.lane)
+    change += (seen.r - before[k].r).abs()
+      + (seen.g - before[k].g).abs()
+      + (seen.b - before[k].b).abs()
+  }
+
+  expect F64(change) / F64(3 * spots.size) < 1.5
 }
 
 fn is_teal(seen: TestColor) -> Bool { seen.g > 200 and seen.r < 120 }
@@ -158,15 +191,24 @@ test "the ink look is dark stripes on pale paper" {
 test "the speed tint is red where the front raced, and blue where it crept" {
   set_time_limit(480s)
   tab = open_page()
+  var cast = twin.pause_student(tab)
   tab.click("Speed tint")
   expect tab.texts(css(".tints")) == ["Slow Fast"]
-  tab.type("Speed", "100")
-  pass_time(tab, 10s)
-  expect colors_down(tab, 300, 300).any(seen => seen.r > 200 and seen.g < 140)
+  twin.work_by_hand(tab, edit cast, 10s, speed: 100)
+  raced = ridge_colors(tab, cast, speed => speed > 1.3)
+  expect raced.size >= 5 and raced.all(seen => seen.r > seen.g + 40 and seen.r > seen.b + 40)
+  expect raced.any(seen => seen.r > 200 and seen.g < 140)
 
-  tab.type("Speed", "0")
-  pass_time(tab, 19s)
-  expect colors_down(tab, 450, 300).any(seen => seen.b > 170 and seen.g < 150)
+  twin.work_by_hand(tab, edit cast, 24s, speed: 0)
+  crept = ridge_colors(tab, cast, speed => speed < 0.2)
+  expect crept.size >= 5 and crept.all(seen => seen.b > seen.r and seen.b > seen.g)
+  expect crept.any(seen => seen.b > 170 and seen.g < 150)
+}
+
+// The colors of the silver spots that froze at certain speeds.
+fn ridge_colors(tab: BrowserTab, cast: Casting, is_wanted: fn(F64) -> Bool) -> List<TestColor> {
+  ridges = twin.spots_in_window(cast).filter(spot => not spot.is_copper and is_wanted(spot.speed))
+  ridges.map(spot => spot.color(tab, cast))
 }
 
 fn is_bare_mold(seen: TestColor) -> Bool { seen.r < 70 and (Int(seen.r) - seen.b).abs() < 10 }
@@ -240,12 +282,6 @@ test "the slider's speed sets how many stripes there are, and the caption counts
   slow = tally_of(tab)
   expect fast[0] > 100 and slow[0] < 80
   expect slow[2] - fast[2] > 15 > slow[1] - fast[1]
-}
-
-// One column of the ledger, from the liquid at the top to the total at the bottom.
-fn ledger_column(tab: BrowserTab, number: Int) -> List<Int> {
-  cells = tab.texts(css(".ledger tbody tr > :nth-child({number})"))
-  cells.map(text => text.replace(",", "").to_int() else panic("it isn't a number"))
 }
 
 test "the ledger adds up for both ingredients, and each solid has mostly its own" {
