@@ -1,6 +1,7 @@
 import test_tabs { BrowserTab, TestColor, css, becomes_true, open_blank_tab, open_tab, wait }
 import ./casting { Casting }
 import ./mold
+import ./png { Picture }
 import ./tips
 import ./twin { KnownSeed, color, hold_pointer, ledger_column, open_page, pass_time, visit_page }
 
@@ -24,9 +25,9 @@ fn shows_stripes(tab: BrowserTab, x: Int, y: Int) -> Bool {
   colors.count(is_silver) >= 2 and colors.count(is_copper) >= 2
 }
 
-fn shows_melt(tab: BrowserTab, x: Int, y: Int) -> Bool {
-  colors_down(tab, x, y).all(seen => seen.r > 60 and Int(seen.r) > 2 * Int(seen.b))
-}
+fn is_melt(seen: TestColor) -> Bool { seen.r > 60 and Int(seen.r) > 2 * Int(seen.b) }
+
+fn shows_melt(tab: BrowserTab, x: Int, y: Int) -> Bool { colors_down(tab, x, y).all(is_melt) }
 
 test "the page opens on stripes of both solids, with the melt ahead of them" {
   set_time_limit(480s)
@@ -300,17 +301,40 @@ test "the ledger adds up for both ingredients, and each solid has mostly its own
   expect not tab.is_visible("Where the atoms are")
 }
 
-test "a saved picture is a PNG of the whole strip, and isn't blank" {
+test "a saved picture is a PNG of the whole strip, from its start to the melt" {
   set_time_limit(480s)
   tab = open_page()
+  cast = twin.pause_student(tab)
+  picture = save_picture(tab)
+
+  // It has two pixels for each column and lane.
+  expect 2200 < picture.width < 2400 and picture.height == 1024
+  expect_whole_strip(picture, cast)
+}
+
+fn save_picture(tab: BrowserTab) -> Picture {
   tab.click("Save a picture of the whole strip")
   expect becomes_true(5s, () => tab.downloads().size == 1)
   saved = tab.downloads()[0]
-  expect saved.name == "stripes.png" and saved.body[1..].starts_with("PNG")
+  expect saved.name == "stripes.png" and saved.body.size > 200_000
+  png.read(saved.body)
+}
 
-  // The header has its width and height, at two pixels for each column and lane.
-  expect 2200 < (saved.body.be32(16) else 0) < 2400 and saved.body.be32(20) == 1024
-  expect saved.body.size > 200_000
+// The picture begins with the first column that every lane remembers, and ends 300 columns ahead of
+// the furnace.
+fn expect_whole_strip(picture: Picture, cast: Casting) {
+  start = F64(max((cast.strip.lengths.max() else 0) - 8192, 0))
+  length = cast.front.furnace + 300.0 - start
+  at_start = twin.spots_among(cast, 512, lane => (lane, start + 4.0))
+  all_along =
+    twin.spots_among(cast, 9000, k => (k * 101 % 512, start + 4.0 + length * F64(k) / 9000.0))
+  for spot in at_start + all_along {
+    x = (F64(spot.column) + 0.5 - start) / length * F64(picture.width)
+    y = (F64(spot.lane) + 0.5) / 512.0 * F64(picture.height)
+    expect twin.looks_copper(picture.at(x.to_int_clamped(), y.to_int_clamped())) == spot.is_copper
+  }
+
+  for y in 0..picture.height { expect is_melt(picture.at(picture.width - 1, y)) }
 }
 
 test "a pause holds the picture still" {
