@@ -1,5 +1,5 @@
 import test_tabs { BrowserTab, TestColor, css, becomes_true, open_blank_tab, open_tab, wait }
-import ./casting { Casting }
+import ./casting { Casting, Mark }
 import ./mold
 import ./png { Picture }
 import ./tips
@@ -135,16 +135,11 @@ test "the picture is of the frozen cells, and they look the same after the strip
   pass_time(tab, 0ms)
   twin.expect_strip_is_shown(tab, later)
 
-  // The last twentieth of a pixel can shift a gleam, so this takes the mean.
-  var change = 0
+  // What's left of a pixel, and of the glow, can still change a color a little.
   for k, spot in spots {
-    seen = color(tab, spot.x(cast) - moved.round().to_int_clamped(), spot.lane)
-    change += (seen.r - before[k].r).abs()
-      + (seen.g - before[k].g).abs()
-      + (seen.b - before[k].b).abs()
+    (was, now) = (before[k], color(tab, spot.x(cast) - moved.round().to_int_clamped(), spot.lane))
+    expect [now.r - was.r, now.g - was.g, now.b - was.b].all(change => change.abs() <= 6)
   }
-
-  expect F64(change) / F64(3 * spots.size) < 1.5
 }
 
 fn is_teal(seen: TestColor) -> Bool { seen.g > 200 and seen.r < 120 }
@@ -179,6 +174,33 @@ test "the hand leaves a trail of forks or of endings, which can be marked" {
   expect not is_teal(color(tab, x, 256)) and not is_pink(color(tab, x, 256))
 }
 
+test "each mark is drawn around its own fork or ending" {
+  set_time_limit(480s)
+  tab = open_page()
+  cast = twin.pause_student(tab)
+  twin.expect_strip_is_shown(tab, cast)
+  tab.press("m")
+  pass_time(tab, 0ms)
+  marks = cast.marks.filter(mark => stands_alone(cast, mark))
+  expect 2 <= marks.count(mark => mark.fate == :splits) <= marks.size - 2
+  for mark in marks {
+    radius = if mark.fate == :splits { 6.5 } else { 5.5 }
+    for (along, across) in [(-radius, 0.0), (radius, 0.0), (0.0, -radius), (0.0, radius)] {
+      seen = color(tab, twin.x_of(cast, mark.column + along), (mark.y + across).to_int_clamped())
+      expect if mark.fate == :splits { is_teal(seen) } else { is_pink(seen) }
+    }
+  }
+}
+
+// All of a mark is in the window, and no other mark or ripple covers it.
+fn stands_alone(cast: Casting, mark: Mark) -> Bool {
+  near = cast.marks.count(other => (other.column - mark.column).hypot(other.y - mark.y) < 28.0)
+  near == 1
+    and cast.steps - mark.step > 50
+    and twin.x_of(cast, mark.column) > 10
+    and 10.0 < mark.y < 502.0
+}
+
 test "the ink look is dark stripes on pale paper" {
   set_time_limit(480s)
   tab = open_page()
@@ -196,14 +218,17 @@ test "the speed tint is red where the front raced, and blue where it crept" {
   tab.click("Speed tint")
   expect tab.texts(css(".tints")) == ["Slow Fast"]
   twin.work_by_hand(tab, edit cast, 10s, speed: 100)
-  raced = ridge_colors(tab, cast, speed => speed > 1.3)
-  expect raced.size >= 5 and raced.all(seen => seen.r > seen.g + 40 and seen.r > seen.b + 40)
-  expect raced.any(seen => seen.r > 200 and seen.g < 140)
+  expect_red(ridge_colors(tab, cast, speed => speed > 1.3))
 
   twin.work_by_hand(tab, edit cast, 24s, speed: 0)
   crept = ridge_colors(tab, cast, speed => speed < 0.2)
   expect crept.size >= 5 and crept.all(seen => seen.b > seen.r and seen.b > seen.g)
   expect crept.any(seen => seen.b > 170 and seen.g < 150)
+}
+
+fn expect_red(colors: [TestColor]) {
+  expect colors.size >= 5 and colors.all(seen => seen.r > seen.g + 40 and seen.r > seen.b + 40)
+  expect colors.any(seen => seen.r > 200 and seen.g < 140)
 }
 
 // The colors of the silver spots that froze at certain speeds.
@@ -231,19 +256,23 @@ test "from far away the whole strip shows, and a long one wraps into rows" {
 
 // The GPU's copy of the strip is a ring, so this goes on until just after that has wrapped around.
 // What it held before in these lanes froze slowly, and isn't red.
-test "after 8,192 columns, the picture is still of what has just frozen" {
+test "after 8,192 columns, the picture is still of what has just frozen, on a new GPU or saved" {
   set_time_limit(900s)
   tab = open_page()
-  tab.click("Let the student work")
-  tab.click("Speed tint")
-  tab.type("Speed", "100")
+  var cast = twin.pause_student(tab)
 
   // With a bulge, some lanes wrap well before the others.
-  hold_pointer(tab, 780.0, 430.0)
-  pass_time(tab, 93s)
-  for x in [100, 450] {
-    expect colors_down(tab, x, 420).any(seen => seen.r > 200 and seen.g < 140)
-  }
+  twin.work_by_hand(tab, edit cast, 93s, speed: 100, pointer: (780.0, 430.0))
+  expect 8192.0 + 200.0 < cast.front.furnace < 8192.0 + 500.0
+  twin.expect_strip_is_shown(tab, cast)
+  tab.click("Speed tint")
+  pass_time(tab, 0ms)
+  expect_red(ridge_colors(tab, cast, _ => true))
+
+  tab.click("Metal")
+  pass_time(tab, 0ms)
+  expect_same_after_losing_gpu(tab, cast)
+  expect_whole_strip(save_picture(tab), cast)
 }
 
 // How many times the solid changes down a line of 120 pixels.

@@ -44,8 +44,9 @@ pub fn pass_time(tab: BrowserTab, time: Duration) {
   wait(140ms)
 }
 
+// This asks for a pixel's middle, since its corner may be rounded into the pixel before.
 pub fn color(tab: BrowserTab, x: Int, y: Int) -> TestColor {
-  tab.color_at(css("canvas"), F64(x), F64(y))
+  tab.color_at(css("canvas"), F64(x) + 0.5, F64(y) + 0.5)
 }
 
 pub fn hold_pointer(tab: BrowserTab, x: F64, y: F64) {
