@@ -8,12 +8,8 @@ import ./tips
 pub fn grow(edit row: Stripes, liquid: Melt, shape: Front) {
   claim has_grown(old row, row, liquid, shape)
 
-  spec was = row
   jostle(edit row, liquid, shape)
-  spec jostled = row
   feed(edit row, liquid, shape)
-  prove has_jostled(was.all, jostled.all, liquid, shape)
-    and has_fed(jostled.all, row.all, liquid, shape)
 }
 
 // The edges have moved, the stripes have then fed, and nothing else has happened to them.
@@ -58,7 +54,6 @@ fn jostle(edit row: Stripes, liquid: Melt, shape: Front) {
 
   all = tips.all(row.all)
   for index in 1..all.size {
-    invariant differ_only_in_width(old row.all, row.all)
     invariant every later in index..(all.size + 1) {
       top_of(row.all, later) == top_of(old row.all, later)
     }

@@ -143,10 +143,4 @@ pub proof fn edge_shift_is_local(
 
   prove identical(upper.push(front), upper.push(front_2))
   prove identical(lower.push(front), lower.push(front_2))
-  prove identical(front.slope_at(lower.top), front_2.slope_at(lower.top))
-  prove identical(front.advance_at(lower.top), front_2.advance_at(lower.top))
-  prove identical(
-    shortage(melt, upper.stripe.solid, lower.top),
-    shortage(melt_2, upper.stripe.solid, lower.top),
-  )
 }

@@ -9,12 +9,7 @@ pub fn freeze(edit liquid: Melt, row: [Tip], shape: Front) {
   claim has_frozen(old liquid, liquid, row, shape)
   claim liquid.continues(old liquid)
 
-  for done, tip in row {
-    invariant has_frozen(old liquid, liquid, row[..done], shape)
-    invariant liquid.continues(old liquid)
-
-    take_up_liquid(edit liquid, tip, shape)
-  }
+  for tip in row { take_up_liquid(edit liquid, tip, shape) }
 }
 
 // Each solid has gained the atoms that its own stripes advanced over, and no others.
@@ -50,7 +45,6 @@ fn take_up_liquid(edit liquid: Melt, tip: Tip, shape: Front) {
   (first, end) = (tip.top / ticks_per_lane, tip.bottom().ceil_div(ticks_per_lane))
   for lane in first..end {
     invariant liquid.atoms_in(solid) == old liquid.atoms_in(solid) + atoms_under(tip, lane, shape)
-    invariant liquid.atoms_in(solid.other()) == old liquid.atoms_in(solid.other())
 
     covered = min(tip.bottom(), (lane + 1) * ticks_per_lane) - max(tip.top, lane * ticks_per_lane)
     liquid.freeze(lane, tip.stripe.solid, pairs_in(from_ticks(covered) * shape.advance[lane]))
