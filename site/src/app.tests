@@ -119,27 +119,31 @@ test "the picture is of the frozen cells, and they look the same after the strip
   cast = twin.pause_student(tab)
   twin.expect_strip_is_shown(tab, cast)
 
-  // These spots have lost their glow, and will still be in the window.
-  spots = twin.spots_in_window(cast, from_x: 150)
+  // These spots have lost their glow.
+  spots = twin.spots_in_window(cast)
     .filter(spot => F64(spot.column) < cast.front.reach[spot.lane] - 300.0)
   before = spots.map(spot => spot.color(tab, cast))
-  expect spots.size >= 20
 
   // Pixels can only be compared if the strip has moved by a whole number of them, near enough.
   var later = copy cast, moved = 0.0
-  while moved < 30.0 or not moved.is_near(moved.round(), 0.05) {
-    twin.let_student_work(tab, edit later, 70ms)
+  while moved < 60.0 or not moved.is_near(moved.round(), 0.05) {
+    twin.let_student_work(tab, edit later, if moved < 60.0 { 1s } else { 70ms })
     moved = later.front.furnace - cast.front.furnace
   }
 
   pass_time(tab, 0ms)
   twin.expect_strip_is_shown(tab, later)
+  var changes = List<Int>()
+  for k, spot in spots {
+    x = spot.x(cast) - moved.round().to_int_clamped()
+    if x < 0 { continue }
+    (was, now) = (before[k], color(tab, x, spot.lane))
+    changes.push(max((now.r - was.r).abs(), max((now.g - was.g).abs(), (now.b - was.b).abs())))
+  }
 
   // What's left of a pixel, and of the glow, can still change a color a little.
-  for k, spot in spots {
-    (was, now) = (before[k], color(tab, spot.x(cast) - moved.round().to_int_clamped(), spot.lane))
-    expect [now.r - was.r, now.g - was.g, now.b - was.b].all(change => change.abs() <= 6)
-  }
+  expect changes.size >= 20 and changes.all(change => change <= 6)
+  expect changes.sum() <= changes.size
 }
 
 fn is_teal(seen: TestColor) -> Bool { seen.g > 200 and seen.r < 120 }

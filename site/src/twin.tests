@@ -160,10 +160,10 @@ pub fn spots_among(twin: Casting, count: Int, place: fn(Int) -> (Int, F64)) -> L
   spots
 }
 
-// These are scattered over the window, from `from_x` on.
-pub fn spots_in_window(twin: Casting, from_x: Int = 2) -> List<Spot> {
+// These are scattered over the window.
+pub fn spots_in_window(twin: Casting) -> List<Spot> {
   left = twin.front.furnace - furnace_x
-  spots_among(twin, 500, k => (k * 101 % 512, left + F64(from_x + k * 37 % (600 - from_x))))
+  spots_among(twin, 500, k => (k * 101 % 512, left + F64(2 + k * 37 % 598)))
 }
 
 pub fn Spot.x(self, twin: Casting) -> Int { x_of(twin, F64(@column) + 0.5) }
