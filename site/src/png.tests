@@ -1,6 +1,6 @@
 // Reads the PNG that the page saves, so that a test can look at its pixels.
-import cursor/low_bits { Reader }
 import test_tabs { TestColor }
+import cursor/low_bits { Reader }
 
 // `bytes` has four for each pixel, row by row.
 pub data Picture { width: Int, height: Int, bytes: List<u8> }

@@ -84,7 +84,15 @@ pub fn let_student_work(tab: BrowserTab, edit twin: Casting, time: Duration) {
 
 // Works a paused page by hand for a while, with the slider at `speed`, and then pauses it again.
 // The pointer is let go, since the hand's ring would be in the way.
-pub fn work_by_hand(tab: BrowserTab, edit twin: Casting, time: Duration, speed: Int, pointer: (F64, F64)? = none) {
+pub fn work_by_hand(
+  tab: BrowserTab,
+  edit twin: Casting,
+  time: Duration,
+  speed: Int,
+  pointer: (F64, F64)? = none,
+) {
+  // The student may have left the slider at `speed`, and the page hears nothing unless it moves.
+  tab.type("Speed", "{(speed + 50) % 100}")
   tab.type("Speed", "{speed}")
   if pointer is some((x, y)) { hold_pointer(tab, x, y) }
   resume(tab, time)
@@ -115,8 +123,8 @@ fn resume(tab: BrowserTab, time: Duration) {
   wait(time)
 }
 
-// Steps the twin until it has poured as much as the paused page's ledger says. The
-// ledger's other counts then agree only if the two have had the very same history.
+// Steps the twin until it has poured as much as the paused page's ledger says. The ledger's other
+// counts then agree only if the two have had the very same history.
 fn catch_up(tab: BrowserTab, edit twin: Casting, step: fn(edit Casting)) {
   tab.set_gpu_drawing(false)
   tab.click("How it works")
@@ -168,9 +176,7 @@ pub fn spots_in_window(twin: Casting) -> List<Spot> {
 
 pub fn Spot.x(self, twin: Casting) -> Int { x_of(twin, F64(@column) + 0.5) }
 
-pub fn Spot.color(self, tab: BrowserTab, twin: Casting) -> TestColor {
-  color(tab, @x(twin), @lane)
-}
+pub fn Spot.color(self, tab: BrowserTab, twin: Casting) -> TestColor { color(tab, @x(twin), @lane) }
 
 pub fn expect_strip_is_shown(tab: BrowserTab, twin: Casting) {
   for spot in spots_in_window(twin) { expect looks_copper(spot.color(tab, twin)) == spot.is_copper }
