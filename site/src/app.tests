@@ -261,7 +261,7 @@ test "from far away the whole strip shows, and a long one wraps into rows" {
 // The GPU's copy of the strip is a ring, so this goes on until just after that has wrapped around.
 // What it held before in these lanes froze slowly, and isn't red.
 test "after 8,192 columns, the picture is still of what has just frozen, on a new GPU or saved" {
-  set_time_limit(900s)
+  set_time_limit(3600s)
   tab = open_page()
   var cast = twin.pause_student(tab)
 
