@@ -99,6 +99,17 @@ test "the strip is still there after the GPU has been lost and found" {
   twin.expect_strip_is_shown(tab, cast)
 }
 
+test "the page goes on after the GPU was lost and found while its tab was hidden" {
+  set_time_limit(480s)
+  tab = open_page()
+  tab.hide()
+  tab.lose_gpu(missing_for: 1s)
+  wait(10s)
+  tab.show()
+  pass_time(tab, 3s)
+  twin.expect_strip_is_shown(tab, twin.pause_student(tab))
+}
+
 // The look changes while there's no GPU, so a frame that was left on the canvas wouldn't pass.
 fn expect_same_after_losing_gpu(tab: BrowserTab, cast: Casting) {
   spots = twin.spots_in_window(cast)
