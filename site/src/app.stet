@@ -25,20 +25,8 @@ var has_gpu: Bool? = none
 var tally = Tally {}
 var accounts: List<Account> = []
 
-// A browser may take its GPU away, as after a long sleep, and then have none for a while.
-task find_gpu {
-  loop {
-    @has_gpu = await gpu.start()
-    if @has_gpu == true {
-      await gpu.lost()
-      @has_gpu = none
-    }
-
-    await sleep(2s)
-  }
-}
-
-// The casting outlasts any one GPU, so losing one doesn't lose the strip.
+// A browser may take its GPU away, as after a long sleep, and then have none for a while. The
+// casting outlasts any one GPU, so losing one doesn't lose the strip.
 task play {
   run while @screen is some(canvas)
 
@@ -47,9 +35,22 @@ task play {
 
   var work = Bench(Seeds.next())
   loop {
-    _ = await Window.next_frame()
-    if @has_gpu == true { await play_until_gpu_is_lost(edit work, canvas) }
+    // Only this task asks for a GPU, so it never gets one while it still has the last one's plate.
+    @has_gpu = await gpu.start()
+    if @has_gpu == true {
+      watch_gpu()
+      await play_until_gpu_is_lost(edit work, canvas)
+    }
+
+    await sleep(2s)
   }
+}
+
+action watch_gpu() {
+  restart if running
+
+  await gpu.lost()
+  @has_gpu = none
 }
 
 fn play_until_gpu_is_lost(edit work: Bench, canvas: HTMLCanvasElement) {
