@@ -12,8 +12,9 @@ pub fn save(picture: Texture) {
   download(picture)
 }
 
+// A read from a lost GPU never ends, so no save may wait for an earlier one.
 action download(picture: Texture) {
-  queue if running
+  overlap if running
 
   var bytes = List<u8>()
   for pixel in await picture.read() { bytes.put_le32(pixel) }
