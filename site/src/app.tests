@@ -1,4 +1,6 @@
+import shading { vec2 }
 import test_tabs { BrowserTab, TestColor, css, becomes_true, open_blank_tab, open_tab, wait }
+import ./camera { Camera }
 import ./casting { Casting, Mark }
 import ./mold
 import ./png { Picture }
@@ -300,6 +302,29 @@ test "from far away the whole strip shows, and a long one wraps into rows" {
   tab.scroll_by(css("canvas"), 0.0, 3000.0)
   pass_time(tab, 1s)
   expect shows_stripes(tab, 700, 100) and shows_melt(tab, 790, 400)
+}
+
+// The hand has a white dot at its middle.
+fn shows_hand(tab: BrowserTab, x: Int, y: Int) -> Bool {
+  seen = color(tab, x, y)
+  min(seen.r, min(seen.g, seen.b)) > 250
+}
+
+test "from far away, a drag that strays over the wall leaves the hand at that wall" {
+  set_time_limit(480s)
+  tab = open_page()
+  cast = twin.pause_student(tab)
+  tab.click("Show all")
+  pass_time(tab, 2s)
+  lens = Camera(800, 512, Camera(800, 512).zoom_to_fit(F32(cast.front.furnace)))
+  wall_y = lens.to_window(vec2(0, 0)).y.to_int_clamped()
+  hold_pointer(tab, 770.0, 300.0)
+  pass_time(tab, 0ms)
+  expect shows_hand(tab, 770, 300) and not shows_hand(tab, 770, wall_y)
+
+  tab.point_at(css("canvas"), 770.0, F64(wall_y - 40))
+  pass_time(tab, 0ms)
+  expect shows_hand(tab, 770, wall_y)
 }
 
 // The GPU's copy of the strip is a ring, so this goes on until just after that has wrapped around.
