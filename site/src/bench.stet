@@ -49,8 +49,8 @@ pub fn Bench.step(edit self, canvas: HTMLCanvasElement) {
 }
 
 fn persons_hand(lens: Camera) -> Hand? {
-  place = lens.place(try controls.held_at)
-  Hand { y: min(F64(place.y), mold.width), lead: F64(place.x) }
+  place = lens.place_of_drag(try controls.drag)
+  Hand { y: F64(place.y), lead: F64(place.x) }
 }
 
 fn Bench.follow_hand(edit self) {

@@ -48,6 +48,15 @@ pub fn Camera.place(self, uv: Vec2) -> Vec2 {
   at + vec2(-@size.x, row_pitch) * (-at.y / row_pitch).ceil()
 }
 
+// A pointer that was pressed at `from`, and is now at `to`. Both are uvs.
+pub data Drag { from: Vec2, to: Vec2 }
+
+// The place in the mold that a drag has got to.
+pub fn Camera.place_of_drag(self, drag: Drag) -> Vec2 {
+  place = @place(drag.to)
+  vec2(place.x, min(place.y, mold_width))
+}
+
 // The pixel at which a place is drawn.
 pub fn Camera.to_window(self, place: Vec2) -> Vec2 {
   row = max(((@corner.x - place.x) / @size.x).ceil(), 0)

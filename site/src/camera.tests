@@ -32,6 +32,31 @@ test "from far away, each row takes up where the one above it left off" {
   expect at.x.is_near(400, 0.01) and at.y.is_near(50, 0.01)
 }
 
+type Side = Int where 200 <= it <= 4000
+
+// One of 256 places along each side of the window, none of which is on its very edge.
+fn uv_of(spot: (u8, u8)) -> Vec2 { (vec2(F32(spot.0), F32(spot.1)) + 0.5) / 256 }
+
+test "in any view, a drag begins at the pointer, follows it between the walls, and never jumps" (
+  width: Side,
+  height: Side,
+  nearness: u8,
+  from: (u8, u8),
+  to: (u8, u8),
+) {
+  camera = Camera(width, height, 0.2 * F32(20).pow(F32(nearness) / 255))
+  window = vec2(F32(width), F32(height))
+  (pressed, moved) = (uv_of(from), uv_of(to))
+  first = camera.place_of_drag(Drag { from: pressed, to: pressed })
+  last = camera.place_of_drag(Drag { from: pressed, to: moved })
+  expect 0 <= first.y <= mold_width and 0 <= last.y <= mold_width
+  expect (last - first).length() / camera.pixel < ((moved - pressed) * window).length() + 0.5
+  if camera.place(pressed).y < mold_width { expect first == camera.place(pressed) }
+  if 0 < last.y < mold_width {
+    expect (camera.to_window(last) - moved * window).length() < 0.5
+  }
+}
+
 test "a longer strip is shown from farther away, in up to three rows" {
   camera = Camera(1000, 500)
   expect camera.zoom_to_fit(768).is_near(0.8, 0.001)

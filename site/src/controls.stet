@@ -1,15 +1,14 @@
 // What the person at the page has asked for.
 import shading { Vec2, vec2 }
 import extra/gestures
-import ./camera
+import ./camera { Drag }
 import ./front { fastest_pull, slowest_pull }
 import ./solid { Look }
 
 // The student waits this long after the person's last touch before she takes over.
 const student_patience = 20s
 
-// Where the pointer is held down, from (0, 0) to (1, 1) across the window.
-pub var held_at: Vec2? = none
+pub var drag: Drag? = none
 pub var pull = front.usual_pull
 pub var zoom: F32 = 1
 pub var farthest_zoom: F32 = 1
@@ -20,7 +19,7 @@ pub var shows_about = false
 pub var is_student_welcome = true
 
 pub live is_student_working =
-  @is_student_welcome and @held_at is none and not keep_student_waiting.running
+  @is_student_welcome and @drag is none and not keep_student_waiting.running
 
 action keep_student_waiting() {
   restart if running
@@ -50,18 +49,19 @@ var pointers = gestures.Pointers.new()
 pub fn press(event: PointerEvent) {
   if event.button != 0 { return }
   @pointers.press(event)
-  @held_at = if @pointers.count() == 1 { position_of(event) } else { none }
+  at = position_of(event)
+  @drag = if @pointers.count() == 1 { Drag { from: at, to: at } } else { none }
 }
 
 pub fn move(event: PointerEvent) {
-  if @held_at is not none { @held_at = position_of(event) }
+  if edit @drag is some(drag) { drag.to = position_of(event) }
   if @pointers.move(event) is some(motion) { zoom_by(motion.scale) }
 }
 
 pub fn let_go(event: PointerEvent) {
   @pointers.cancel(event)
-  if @held_at is not none { keep_student_waiting() }
-  @held_at = none
+  if @drag is not none { keep_student_waiting() }
+  @drag = none
 }
 
 // A drag can leave the window, but the hand stays just inside it.
