@@ -44,23 +44,33 @@ pub fn Camera.new(width: Int, height: Int, zoom: F32 = 1, focus: Vec2 = Vec2.zer
 // `uv` runs from (0, 0) at the window's top left to (1, 1). Where the window shows a wall, the
 // place's y is beyond the mold's width.
 pub fn Camera.place(self, uv: Vec2) -> Vec2 {
-  at = @corner + @size * (if @is_turned { vec2(1 - uv.y, uv.x) } else { uv })
-  at + vec2(-@size.x, row_pitch) * (-at.y / row_pitch).ceil()
+  at = @unwrapped(uv)
+  at + @row_offset() * (-at.y / row_pitch).ceil()
 }
+
+// The place that the window would show, if the front's row were the only one.
+fn Camera.unwrapped(self, uv: Vec2) -> Vec2 {
+  @corner + @size * (if @is_turned { vec2(1 - uv.y, uv.x) } else { uv })
+}
+
+// What to add to an unwrapped place for each row that it's above the front's.
+fn Camera.row_offset(self) -> Vec2 { vec2(-@size.x, row_pitch) }
 
 // A pointer that was pressed at `from`, and is now at `to`. Both are uvs.
 pub data Drag { from: Vec2, to: Vec2 }
 
-// The place in the mold that a drag has got to.
+// The place in the mold that a drag has got to. It stays between the walls of the row that it began
+// in, and a wall counts as part of the row below it.
 pub fn Camera.place_of_drag(self, drag: Drag) -> Vec2 {
-  place = @place(drag.to)
-  vec2(place.x, min(place.y, mold_width))
+  row = max(((-@unwrapped(drag.from).y - wall_width) / row_pitch).ceil(), 0)
+  place = @unwrapped(drag.to) + @row_offset() * row
+  vec2(place.x, place.y.clamp(0, mold_width))
 }
 
 // The pixel at which a place is drawn.
 pub fn Camera.to_window(self, place: Vec2) -> Vec2 {
   row = max(((@corner.x - place.x) / @size.x).ceil(), 0)
-  at = place - vec2(-@size.x, row_pitch) * row - @corner
+  at = place - @row_offset() * row - @corner
   (if @is_turned { vec2(at.y, @size.x - at.x) } else { at }) / @pixel
 }
 
