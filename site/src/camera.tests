@@ -64,6 +64,11 @@ test "a longer strip is shown from farther away, in up to three rows" {
   expect camera.zoom_to_fit(99_000) == zoom_for_rows(3)
 }
 
+test "in a window of four by three, showing all of a full strip shows its oldest column" {
+  zoom = Camera(800, 600).zoom_to_fit(8192)
+  expect Camera(800, 600, zoom).to_window(vec2(-8192, 0)).y >= 0
+}
+
 test "a close view keeps its focus in sight, and stays between the walls" {
   expect (Camera(1000, 500, 4, vec2(90, 200)).place(vec2(0.7, 0.5)) - vec2(90, 200)).length() < 0.01
   expect Camera(1000, 500, 4, vec2(90, 5)).place(vec2(0.7, 0)).y == 0
