@@ -69,6 +69,20 @@ test "in a window of four by three, showing all of a full strip shows its oldest
   expect Camera(800, 600, zoom).to_window(vec2(-8192, 0)).y >= 0
 }
 
+test "in any window, a strip of any length fits, from its start to the longest bulge" (
+  width: Side,
+  height: Side,
+  length: u16,
+) {
+  camera = Camera(width, height, Camera(width, height).zoom_to_fit(F32(length)))
+  for lead in [-F32(length), F32(front.longest_lead) - 1] {
+    for y in [0, mold_width] {
+      at = camera.to_window(vec2(lead, y))
+      expect 0 <= at.x <= F32(width) and 0 <= at.y <= F32(height)
+    }
+  }
+}
+
 test "a close view keeps its focus in sight, and stays between the walls" {
   expect (Camera(1000, 500, 4, vec2(90, 200)).place(vec2(0.7, 0.5)) - vec2(90, 200)).length() < 0.01
   expect Camera(1000, 500, 4, vec2(90, 5)).place(vec2(0.7, 0)).y == 0
