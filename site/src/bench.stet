@@ -44,7 +44,7 @@ pub fn Bench.step(edit self, canvas: HTMLCanvasElement) {
   }
 
   if not controls.is_paused { @cast.step(controls.pull, @hand) }
-  controls.limit_zoom(@camera(canvas).zoom_to_fit(F32(@cast.front.furnace)))
+  controls.limit_zoom(@camera(canvas).zoom_to_fit(F32(@cast.length())))
   @follow_hand()
 }
 

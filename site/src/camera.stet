@@ -13,7 +13,6 @@ const row_pitch: F32 = mold_width + wall_width
 
 // At a zoom of 1.0 the mold just fills the window.
 pub const closest_zoom: F32 = 4
-const most_rows = 3
 
 // How much of the mold a window shows ahead of the furnace, given how much it shows in all at the
 // usual zoom. Even a square window has room for the longest bulge.
@@ -78,12 +77,11 @@ pub fn Camera.to_window(self, place: Vec2) -> Vec2 {
 pub fn Camera.zoom_to_fit(self, length: F32) -> F32 {
   usual_length = @size.x / @size.y * mold_width
   needed = length + melt_length(usual_length) + 0.2 * usual_length
-  var best = zoom_for_rows(most_rows)
-  for rows in 1..most_rows {
-    best = max(best, min(zoom_for_rows(rows), F32(rows) * usual_length / needed))
-  }
+  var rows = 1
 
-  best
+  // Another row helps for as long as these ones would have to shrink more than it takes to fit it.
+  while F32(rows) * usual_length / needed < zoom_for_rows(rows + 1) { rows += 1 }
+  min(zoom_for_rows(rows), F32(rows) * usual_length / needed)
 }
 
 fn zoom_for_rows(rows: Int) -> F32 { mold_width / (F32(rows) * row_pitch + wall_width) }

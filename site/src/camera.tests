@@ -57,11 +57,11 @@ test "in any view, a drag begins at the pointer, follows it between the walls, a
   }
 }
 
-test "a longer strip is shown from farther away, in up to three rows" {
+test "a longer strip is shown from farther away, in more rows" {
   camera = Camera(1000, 500)
   expect camera.zoom_to_fit(768).is_near(0.8, 0.001)
   expect camera.zoom_to_fit(3000) == zoom_for_rows(2)
-  expect camera.zoom_to_fit(99_000) == zoom_for_rows(3)
+  expect camera.zoom_to_fit(8192) == zoom_for_rows(3)
 }
 
 test "in a window of four by three, showing all of a full strip shows its oldest column" {

@@ -47,6 +47,9 @@ pub fn Casting.new(seed: u32) -> Casting {
   Casting { melt: Melt(), stripes: Stripes(seed), front: Front(), strip: Strip() }
 }
 
+// How many columns behind the furnace the strip begins, or what's remembered of it.
+pub fn Casting.length(self) -> F64 { @front.furnace - F64(@strip.oldest_whole_column()) }
+
 // The page takes 60 steps a second.
 pub fn Casting.step(edit self, pull: F64, hand: Hand?) {
   @steps += 1

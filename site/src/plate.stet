@@ -43,7 +43,7 @@ pub fn Plate.new() -> Plate {
 
 pub fn Plate.catch_up(edit self, cast: Casting) {
   @scroll = F32(cast.front.furnace.floor_mod(F64(kept_columns)))
-  @start = F32(F64(cast.strip.oldest_whole_column()) - cast.front.furnace)
+  @start = F32(-cast.length())
   @shores.cells = gpu.Buffer.of(shores_of(cast))
   @liquid.cells = gpu.Buffer.of(
     List.filled_by(
