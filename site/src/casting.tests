@@ -146,6 +146,18 @@ test "all through a long shift of the student's, the strip and the marks keep up
   expect 100 < casting.marks.size < casting.forks + casting.endings
 }
 
+test "a bulge shortens what's remembered of the strip, and leaves no marks on the bare mold" {
+  set_time_limit(240s)
+  var casting = Casting(1)
+  while casting.front.furnace < F64(strip.kept_columns + 300) {
+    casting.step(fastest_pull, Hand { y: 256.0, lead: 230.0 })
+  }
+
+  start = F64(casting.strip.oldest_whole_column())
+  first_mark = casting.marks.map(mark => mark.column).min() else panic("a bulge leaves marks")
+  expect start <= first_mark < start + 50.0
+}
+
 // The first of these once pressed a stripe down to nothing, in its 71st step.
 test "the hardest pull leaves every stripe some width, so two of one solid never touch" {
   hand = Hand { y: each(0.0, 256.0, 512.0), lead: each(230.0, -230.0) }
