@@ -33,6 +33,16 @@ pub type Casting {
     }
   }
 
+  // No mark outlasts the strip under it, and none is lost before that is.
+  claim every pub method {
+    every mark in @marks { @has_strip_under(mark) }
+  }
+  claim every pub method {
+    every mark in old @marks {
+      not @has_strip_under(mark) or any kept in @marks { identical(kept, mark) }
+    }
+  }
+
   // Each solid gains just the atoms that its stripes have advanced over.
   claim every pub method {
     uptake.has_frozen(old @melt, @melt, tips.all(@stripes.all), @front)
@@ -41,6 +51,11 @@ pub type Casting {
 // Nothing that had frozen has changed or been lost: no cell, no atom and no part of the front.
 pub spec fn Casting.continues(self, was: Casting) -> Bool {
   @strip.continues(was.strip) and @melt.continues(was.melt) and @front.continues(was.front)
+}
+
+// A mark is no farther back than the picture's start, which is what every lane still remembers.
+spec fn Casting.has_strip_under(self, mark: Mark) -> Bool {
+  mark.column >= F64(@strip.oldest_whole_column())
 }
 
 pub fn Casting.new(seed: u32) -> Casting {
