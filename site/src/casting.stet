@@ -26,10 +26,13 @@ pub type Casting {
   claim every method { @continues(old self) }
 
   // Other modules can change a casting only by a whole step. In one, each stripe grows by its own
-  // tip, and then meets its own fate.
+  // tip, and then meets its own fate. Just those that split or end are marked.
   claim every pub method {
     any grown: Stripes {
-      growth.has_grown(old @stripes, grown, old @melt, @front) and @has_settled(old self, grown.all)
+      marked = old @marks + marks_from(grown.all, tips.all(grown.all), 0, @front, @steps)
+      growth.has_grown(old @stripes, grown, old @melt, @front)
+        and @has_settled(old self, grown.all)
+        and identical(@marks[..], marked.filter(mark => @has_strip_under(mark)))
     }
   }
 
@@ -74,22 +77,18 @@ pub fn Casting.step(edit self, pull: F64, hand: Hand?) {
   row = tips.all(@stripes.all)
   uptake.freeze(edit @melt, row, @front)
   for tip in row { @lay_cells(tip) }
+  start = F64(@strip.oldest_whole_column())
+  @marks.retain(mark => mark.column >= start)
   diffuse(edit @melt, @front)
 }
 
 // ## The stripes
 
-// Each stripe of `grown` has met its fate, and just those that split or ended have been counted
-// and marked. The older marks are as they were, until the strip under them is forgotten.
+// Each stripe of `grown` has met its fate, and just those that split or ended have been counted.
 spec fn Casting.has_settled(self, was: Casting, grown: [Stripe]) -> Bool {
-  marked = was.marks + marks_from(grown, tips.all(grown), 0, @front, @steps)
   identical(@stripes.all[..], settled_from(grown, 0))
     and @forks == was.forks + count_from(grown, 0, :splits)
     and @endings == was.endings + count_from(grown, 0, :ends)
-    and identical(
-      @marks[..],
-      marked.filter(mark => mark.column > @front.furnace - F64(strip.kept_columns)),
-    )
 }
 
 // The marks of the stripes from `first` on. Each is on the front, at the middle of its stripe.
@@ -115,6 +114,7 @@ spec fn count_from(row: [Stripe], first: Int, fate: Fate) -> Int {
 fn Casting.settle(edit self) {
   spec grown = old @stripes.all
   claim @has_settled(old self, grown)
+  claim identical(@marks[..], old @marks + marks_from(grown, tips.all(grown), 0, @front, @steps))
 
   for index, tip in reverse tips.all(@stripes.all) {
     invariant identical(@stripes.all[..], settled_from(grown, index))
@@ -135,9 +135,6 @@ fn Casting.settle(edit self) {
     middle = tip.top + tip.stripe.width / 2
     @marks.push(Mark { fate, column: @front.reach_at(middle), y: from_ticks(middle), step: @steps })
   }
-
-  forgotten = @front.furnace - F64(strip.kept_columns)
-  @marks.retain(mark => mark.column > forgotten)
 }
 
 // ## The strip
