@@ -48,7 +48,8 @@ pub type Casting {
 
   // Each solid gains just the atoms that its stripes have advanced over.
   claim every pub method {
-    uptake.has_frozen(old @melt, @melt, tips.all(@stripes.all), @front)
+    @front.has_advanced(old @front)
+      and uptake.has_frozen(old @melt, @melt, tips.all(@stripes.all), @front)
   }
 
 // Nothing that had frozen has changed or been lost: no cell, no atom and no part of the front.

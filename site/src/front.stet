@@ -35,6 +35,11 @@ pub spec fn Front.continues(self, was: Front) -> Bool {
   every lane: Lane { not (@reach[lane] < was.reach[lane]) }
 }
 
+// Each lane has moved by just its `advance`, which is what the melt freezes by.
+pub spec fn Front.has_advanced(self, was: Front) -> Bool {
+  every lane: Lane { identical(@reach[lane], was.reach[lane] + @advance[lane]) }
+}
+
 pub fn Front.new() -> Front { Front {} }
 
 pub fn Front.reach_at(self, tick: Int) -> F64 { between_lanes(tick, lane => @reach[lane]) }
@@ -53,6 +58,8 @@ pub fn stretch(slope: F64) -> F64 { (1.0 + slope * slope).sqrt() }
 
 // The furnace is heavy, so it takes a second or so to reach the pull that's wanted.
 pub fn Front.step(edit self, wanted_pull: F64, hand: Hand?) {
+  claim @has_advanced(old self)
+
   @pull += (wanted_pull.clamp(slowest_pull, fastest_pull) - @pull) * 0.02
   @furnace += @pull
   (tug, hand_y) = if hand is some(held) { (@tug(held), held.y) } else { (0.0, 0.0) }
