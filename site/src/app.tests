@@ -475,6 +475,23 @@ test "the student steps aside for 20 seconds after a touch, or for good if she's
   expect is_student_working(tab)
 }
 
+fn open_touch_screen() -> BrowserTab {
+  tab = open_blank_tab()
+  tab.add_touch_screen()
+  tab.visit("/")
+  tab
+}
+
+test "a second finger doesn't hand the front to the student while the first is bending it" {
+  set_time_limit(480s)
+  tab = open_touch_screen()
+  tab.finger_down(css("canvas"), 700.0, 300.0)
+  wait(5s)
+  tab.finger_down(css("canvas"), 420.0, 300.0, finger: 2)
+  wait(1s)
+  expect not is_student_working(tab)
+}
+
 test "a browser without a GPU is told so" {
   tab = open_tab("/")
   wait(100ms)
