@@ -492,6 +492,36 @@ test "a second finger doesn't hand the front to the student while the first is b
   expect not is_student_working(tab)
 }
 
+type Parting = lift | cancel | second_finger | both_lift
+
+test "however long a hold is, and however it ends, the student waits for 20 seconds after it" {
+  set_time_limit(480s)
+  tab = open_touch_screen()
+  for held in [1s, 30s] {
+    for parting in Parting.all {
+      tab.finger_down(css("canvas"), 700.0, 300.0)
+      wait(held)
+      expect not is_student_working(tab)
+      match parting {
+        :lift => tab.finger_up()
+        :cancel => tab.cancel_touch()
+        :second_finger => tab.finger_down(css("canvas"), 420.0, 300.0, finger: 2)
+        :both_lift => {
+          tab.finger_down(css("canvas"), 420.0, 300.0, finger: 2)
+          tab.finger_up()
+          tab.finger_up(finger: 2)
+        }
+      }
+
+      wait(19s)
+      expect not is_student_working(tab)
+      wait(2s)
+      expect is_student_working(tab)
+      if parting == :second_finger { tab.cancel_touch() }
+    }
+  }
+}
+
 test "a browser without a GPU is told so" {
   tab = open_tab("/")
   wait(100ms)
