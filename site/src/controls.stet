@@ -45,10 +45,17 @@ pub fn choose_look(chosen: Look) { @look = chosen }
 
 // One pointer is a hand on the front, and two are a pinch.
 var pointers = gestures.Pointers.new()
+var last_press_ms = 0.0
+
+// Fingers that land within this time of each other are a pinch from the start, and don't disturb
+// the student.
+const pinch_ms = 300.0
 
 pub fn press(event: PointerEvent) {
   if event.button != 0 { return }
   @pointers.press(event)
+  if @drag is not none and event.time_stamp - @last_press_ms > pinch_ms { keep_student_waiting() }
+  @last_press_ms = event.time_stamp
   at = position_of(event)
   @drag = if @pointers.count() == 1 { Drag { from: at, to: at } } else { none }
 }
