@@ -2,6 +2,7 @@ import shading { vec2 }
 import test_tabs { BrowserTab, TestColor, css, becomes_true, open_blank_tab, open_tab, wait }
 import ./camera { Camera }
 import ./casting { Casting, Mark }
+import ./front { Hand, slowest_pull }
 import ./mold
 import ./png { Picture }
 import ./tips
@@ -50,6 +51,20 @@ test "holding the pointer in the melt bends the front out to it" {
   // These are where the melt would be, if the front were straight.
   spots = twin.spots_among(cast, 400, k => (100 + k % 40, cast.front.furnace + F64(k / 40)))
   expect spots.all(spot => twin.looks_copper(spot.color(tab, cast)) == spot.is_copper)
+}
+
+test "the keyboard alone can bend the front, and let go of it" {
+  set_time_limit(480s)
+  tab = open_page()
+  var cast = twin.pause_student(tab)
+  for _ in 0..20 { tab.press("left") }
+  for _ in 0..5 { tab.press("shift+right") }
+  for _ in 0..4 { tab.press("shift+up") }
+  twin.work_as_set(tab, edit cast, 6s, slowest_pull, Hand { y: 128.0, lead: 160.0 })
+  expect front_x(cast, 128) > 680 and front_x(cast, 400) < 640
+
+  tab.press("escape")
+  twin.work_as_set(tab, edit cast, 1s, slowest_pull, none)
 }
 
 fn front_x(cast: Casting, lane: Int) -> Int { twin.x_of(cast, cast.front.reach[lane]) }

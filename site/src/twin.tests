@@ -105,6 +105,13 @@ pub fn work_by_hand(
   pass_time(tab, 0ms)
 }
 
+// The same, at the pull and with the hand that keys have already chosen.
+pub fn work_as_set(tab: BrowserTab, edit twin: Casting, time: Duration, pull: F64, hand: Hand?) {
+  resume(tab, time)
+  tab.press("p")
+  catch_up(tab, edit twin, (edit cast) => cast.step(pull, hand))
+}
+
 // The twin needs the page's very own rounding, so this asks the camera.
 fn hand_at(x: F64, y: F64) -> Hand {
   place = Camera(800, 512).place(vec2(F32(x / 800.0), F32(y / 512.0)))
