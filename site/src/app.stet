@@ -79,12 +79,12 @@ view Page() {
   <main class="dark" on.keydown={keys.press(event)}>
     <canvas
       role="img"
-      aria-label="Stripes of silver and copper freeze from a glowing melt. Hold the pointer down to bend the front toward it."
+      aria-label="Stripes of silver and copper freeze from a glowing melt. Hold the pointer down to bend the front toward it, or use Shift and the arrow keys."
       on.mount={@screen = element}
       on.pointerdown={controls.press(event)}
       on.pointermove={controls.move(event)}
-      on.pointerup={controls.let_go(event)}
-      on.pointercancel={controls.let_go(event)}
+      on.pointerup={controls.lift(event)}
+      on.pointercancel={controls.lift(event)}
       on.wheel.prevent={controls.turn_wheel(event)}
     ></canvas>
     <Caption tally={@tally}/>

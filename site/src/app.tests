@@ -342,6 +342,30 @@ test "from far away, a drag that strays over the wall leaves the hand at that wa
   expect shows_hand(tab, 770, wall_y)
 }
 
+test "each arrow moves the hand its own way, in a wide window or a tall one, as far as it can go" {
+  set_time_limit(480s)
+  (width, height, start_x, start_y) = each((800, 512, 560, 256), (512, 800, 256, 240))
+  tab = open_page()
+  tab.resize(width, height)
+  tab.press("p")
+  for (key, right, down) in [("right", 32, 0), ("down", 32, 32), ("left", 0, 32), ("up", 0, 0)] {
+    tab.press("shift+{key}")
+    pass_time(tab, 0ms)
+    expect shows_hand(tab, start_x + right, start_y + down)
+  }
+
+  // It stops at the wall and at the longest lead, so the very next key brings it back.
+  for _ in 0..12 {
+    tab.press("shift+right")
+    tab.press("shift+up")
+  }
+
+  tab.press("shift+left")
+  tab.press("shift+down")
+  pass_time(tab, 0ms)
+  expect if width > height { shows_hand(tab, 758, 32) } else { shows_hand(tab, 480, 42) }
+}
+
 // The GPU's copy of the strip is a ring, so this goes on until just after that has wrapped around.
 // What it held before in these lanes froze slowly, and isn't red.
 test "after 8,192 columns, the picture is still of what has just frozen, on a new GPU or saved" {
@@ -485,6 +509,24 @@ test "the student steps aside for 20 seconds after a touch, or for good if she's
 
   tab.click("Let the student work")
   wait(30s)
+  expect not is_student_working(tab)
+  tab.press("s")
+  expect is_student_working(tab)
+}
+
+test "the keys' hand keeps the student away until it's let go, or she's called back" {
+  set_time_limit(480s)
+  tab = open_tab("/")
+  tab.press("shift+right")
+  wait(30s)
+  expect tab.is_visible("Shift and an arrow moves the hand. Escape lets go.")
+  tab.press("escape")
+  wait(19s)
+  expect not is_student_working(tab)
+  wait(2s)
+  expect is_student_working(tab)
+
+  tab.press("shift+left")
   expect not is_student_working(tab)
   tab.press("s")
   expect is_student_working(tab)

@@ -49,8 +49,13 @@ pub fn Bench.step(edit self, canvas: HTMLCanvasElement) {
 }
 
 fn persons_hand(lens: Camera) -> Hand? {
-  place = lens.place_of_drag(try controls.drag)
-  Hand { y: F64(place.y), lead: F64(place.x) }
+  match try controls.grip {
+    :keys(hand) => hand
+    :pointer(drag) => {
+      place = lens.place_of_drag(drag)
+      Hand { y: F64(place.y), lead: F64(place.x) }
+    }
+  }
 }
 
 fn Bench.follow_hand(edit self) {

@@ -2,13 +2,17 @@
 import shading { Vec2, vec2 }
 import extra/gestures
 import ./camera { Drag }
-import ./front { fastest_pull, slowest_pull }
+import ./front { Hand, fastest_pull, longest_lead, slowest_pull }
+import ./mold
 import ./solid { Look }
 
 // The student waits this long after the person's last touch before she takes over.
 const student_patience = 20s
 
-pub var drag: Drag? = none
+// How the person is holding the front.
+pub type Grip = pointer(Drag) | keys(Hand)
+
+pub var grip: Grip? = none
 pub var pull = front.usual_pull
 pub var zoom: F32 = 1
 pub var farthest_zoom: F32 = 1
@@ -19,7 +23,7 @@ pub var shows_about = false
 pub var is_student_welcome = true
 
 pub live is_student_working =
-  @is_student_welcome and @drag is none and not keep_student_waiting.running
+  @is_student_welcome and @grip is none and not keep_student_waiting.running
 
 action keep_student_waiting() {
   restart if running
@@ -30,7 +34,13 @@ action keep_student_waiting() {
 // The button shows whether she's working. So a press sends her home or calls her back at once.
 pub fn toggle_student() {
   @is_student_welcome = not @is_student_working
+  if @grip is some(:keys(_)) { @grip = none }
   keep_student_waiting.stop()
+}
+
+pub fn let_go() {
+  if @grip is not none { keep_student_waiting() }
+  @grip = none
 }
 
 pub fn toggle_pause() { @is_paused = not @is_paused }
@@ -54,27 +64,49 @@ const pinch_ms = 300.0
 pub fn press(event: PointerEvent) {
   if event.button != 0 { return }
   @pointers.press(event)
-  if @drag is not none and event.time_stamp - @last_press_ms > pinch_ms { keep_student_waiting() }
+  is_pinch = @pointers.count() > 1 and event.time_stamp - @last_press_ms <= pinch_ms
+  if not is_pinch { let_go() }
   @last_press_ms = event.time_stamp
   at = position_of(event)
-  @drag = if @pointers.count() == 1 { Drag { from: at, to: at } } else { none }
+  @grip = if @pointers.count() == 1 { Grip.pointer(Drag { from: at, to: at }) } else { none }
 }
 
 pub fn move(event: PointerEvent) {
-  if edit @drag is some(drag) { drag.to = position_of(event) }
+  if edit @grip is some(:pointer(drag)) { drag.to = position_of(event) }
   if @pointers.move(event) is some(motion) { zoom_by(motion.scale) }
 }
 
-pub fn let_go(event: PointerEvent) {
+pub fn lift(event: PointerEvent) {
   @pointers.cancel(event)
-  if @drag is not none { keep_student_waiting() }
-  @drag = none
+  let_go()
 }
 
 // A drag can leave the window, but the hand stays just inside it.
 fn position_of(event: PointerEvent) -> Vec2 {
   across = vec2(F32(event.x / max(event.width, 1.0)), F32(event.y / max(event.height, 1.0)))
   across.map(share => share.clamp(0.001, 0.999))
+}
+
+// ## The keys' hand
+
+// A key moves the hand by this many lanes or columns.
+const nudge = 32.0
+
+// The directions are the window's, and a tall window turns the mold. The hand starts at the middle
+// of the furnace, and stays where it's put until it's let go.
+pub fn nudge_hand(right: F64, down: F64) {
+  hand = match @grip {
+    some(:pointer(_)) => return
+    some(:keys(held)) => held
+    none => Hand { y: mold.width / 2.0, lead: 0.0 }
+  }
+
+  (width, height) = Window.size()
+  (along, across) = if height > width { (-down, right) } else { (right, down) }
+  @grip = :keys(Hand {
+    y: (hand.y + across * nudge).clamp(0.0, mold.width),
+    lead: (hand.lead + along * nudge).clamp(-longest_lead, longest_lead),
+  })
 }
 
 // ## Zooming

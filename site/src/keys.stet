@@ -3,11 +3,30 @@ import widgets/shortcuts { Command, Listener }
 import ./controls
 import ./solid { Look }
 
-pub type Shortcut = faster | slower | pause | student | marks | look | closer | farther | about
+pub type Shortcut =
+  | faster
+  | slower
+  | hand_right
+  | hand_left
+  | hand_up
+  | hand_down
+  | let_go
+  | pause
+  | student
+  | marks
+  | look
+  | closer
+  | farther
+  | about
 
 pub const commands: List<Command<Shortcut>> = [
   Command { id: :faster, label: "Pull faster", keys: "right" },
   Command { id: :slower, label: "Pull slower", keys: "left" },
+  Command { id: :hand_right, label: "Move the hand right", keys: "shift+right" },
+  Command { id: :hand_left, label: "Move the hand left", keys: "shift+left" },
+  Command { id: :hand_up, label: "Move the hand up", keys: "shift+up" },
+  Command { id: :hand_down, label: "Move the hand down", keys: "shift+down" },
+  Command { id: :let_go, label: "Let go of the front", keys: "escape" },
   Command { id: :pause, label: "Pause or resume", keys: "p" },
   Command { id: :student, label: "Hand over to the student, or take over", keys: "s" },
   Command { id: :marks, label: "Mark the forks and endings", keys: "m" },
@@ -24,6 +43,11 @@ pub fn press(event: KeyEvent) {
   match shortcut {
     :faster => controls.slide_to(controls.slider + 5)
     :slower => controls.slide_to(controls.slider - 5)
+    :hand_right => controls.nudge_hand(1.0, 0.0)
+    :hand_left => controls.nudge_hand(-1.0, 0.0)
+    :hand_up => controls.nudge_hand(0.0, -1.0)
+    :hand_down => controls.nudge_hand(0.0, 1.0)
+    :let_go => controls.let_go()
     :pause => controls.toggle_pause()
     :student => controls.toggle_student()
     :marks => controls.toggle_marks()

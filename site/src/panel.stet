@@ -30,6 +30,7 @@ pub view Caption(tally: Tally) {
 fn hint() -> Str {
   if controls.is_paused { return "Paused." }
   if controls.is_student_working { return "A student is at work. Press and drag to take over." }
+  if controls.grip is some(:keys(_)) { return "Shift and an arrow moves the hand. Escape lets go." }
   "Hold in the melt to draw the front out, or in the solid to keep it back."
 }
 
