@@ -22,7 +22,7 @@ pub type Bench {
   hand: Hand? = none,
   dolly: Dolly = Dolly {},
 }
-  // The casting is never swapped for another.
+  // No method swaps the casting for another.
   claim every method { @cast.continues(old @cast) }
 
 pub fn Bench.new(seed: u32) -> Bench {

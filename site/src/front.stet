@@ -8,7 +8,8 @@ pub const usual_pull = 0.5
 pub const fastest_pull = 1.4
 const creep = 0.02
 
-// A hand can't take the front farther than this from the furnace, in either direction.
+// A hand acts no farther than this from the furnace, in either direction. One that jumps from side
+// to side can take the lanes beside it somewhat farther.
 pub const longest_lead = 230.0
 
 // A hand moves the lanes that are within about this distance of it.
