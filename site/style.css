@@ -24,6 +24,8 @@ canvas:active { cursor: grabbing; }
 .endings::before { color: #ff45ad; }
 .tints { display: flex; align-items: center; gap: 8px; margin: 6px 0 0; font-size: 0.82rem; }
 .tints span { flex: 1; height: 6px; border-radius: 3px; background: linear-gradient(90deg, #a85fe8, #4496ef, #44e0c6, #f6e05f, #fb655f); }
+.scale { display: flex; align-items: center; gap: 8px; margin: 4px 0 0; font-size: 0.82rem; }
+.scale span { flex: none; box-sizing: border-box; height: 7px; border: solid; border-width: 0 1px 3px; }
 
 .tools {
   bottom: 14px;

@@ -12,10 +12,11 @@ import ./keys
 import ./panel { Caption, Tally, Toolbar }
 import ./plate { Plate }
 import ./seeds { RandomSeeds, Seeds }
+import ./units
 
 with Seeds = RandomSeeds {}
 
-const step_ms = 1000.0 / 60.0
+const step_ms = 1000.0 / units.steps_per_second
 
 // Frames are limited to this many steps, since a hidden tab gets no frames at all.
 const most_steps = 4.25
@@ -23,6 +24,7 @@ const most_steps = 4.25
 var screen: HTMLCanvasElement? = none
 var has_gpu: Bool? = none
 var tally = Tally {}
+var microns_per_pixel: F64? = none
 var accounts: List<Account> = []
 
 // A browser may take its GPU away, as after a long sleep, and then have none for a while. The
@@ -71,6 +73,7 @@ fn play_until_gpu_is_lost(edit work: Bench, canvas: HTMLCanvasElement) {
     work.draw(canvas, edit on_gpu)
     if keepsake.is_wanted { keepsake.save(work.portrait(on_gpu)) }
     @tally = Tally.of(work.cast)
+    @microns_per_pixel = work.microns_per_pixel(canvas)
     if controls.shows_about { @accounts = about.accounts_of(work.cast.melt) }
   }
 }
@@ -87,7 +90,7 @@ view Page() {
       on.pointercancel={controls.lift(event)}
       on.wheel.prevent={controls.turn_wheel(event)}
     ></canvas>
-    <Caption tally={@tally}/>
+    <Caption tally={@tally} microns_per_pixel={@microns_per_pixel}/>
     <Toolbar/>
     <Tooltips/>
     if controls.shows_about {

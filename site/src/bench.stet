@@ -11,6 +11,7 @@ import ./mold
 import ./plate { Plate }
 import ./scene { Scene }
 import ./student
+import ./units
 
 // The strip is this long when the page opens, which fills all but the widest windows.
 const head_start_columns = 800.0
@@ -31,6 +32,11 @@ pub fn Bench.new(seed: u32) -> Bench {
 
 fn Bench.camera(self, canvas: HTMLCanvasElement) -> Camera {
   Camera(canvas.width, canvas.height, @dolly.zoom, @dolly.focus)
+}
+
+// These are the page's pixels. The canvas may have more of its own, or fewer.
+pub fn Bench.microns_per_pixel(self, canvas: HTMLCanvasElement) -> F64 {
+  units.microns(F64(Camera(canvas.client_width, canvas.client_height, @dolly.zoom).pixel))
 }
 
 // A sixtieth of a second passes. The camera goes on moving during a pause.

@@ -7,6 +7,7 @@ import ./controls
 import ./front
 import ./keepsake
 import ./solid { Look }
+import ./units
 
 pub data Tally { stripes: Int = 0, forks: Int = 0, endings: Int = 0 }
 
@@ -14,7 +15,7 @@ pub fn Tally.of(cast: Casting) -> Tally {
   Tally { stripes: cast.stripes.all.size, forks: cast.forks, endings: cast.endings }
 }
 
-pub view Caption(tally: Tally) {
+pub view Caption(tally: Tally, microns_per_pixel: F64?) {
   <header class="caption glass">
     <h1>"Stripes From a Melt"</h1>
     <p class="hint">{hint()}</p>
@@ -24,7 +25,19 @@ pub view Caption(tally: Tally) {
       <li class="endings">{tally.endings.with_noun("ending")}</li>
     </ul>
     if controls.look == :tint { <p class="tints">"Slow" <span></span> "Fast"</p> }
+    if microns_per_pixel is some(scale) { <ScaleBar microns_per_pixel={scale}/> }
   </header>
+}
+
+const longest_bar_pixels = 150.0
+
+view ScaleBar(microns_per_pixel: F64) {
+  live rank = units.rank_below(longest_bar_pixels * microns_per_pixel)
+
+  <p class="scale">
+    <span style.width="{units.round_number(@rank) / microns_per_pixel}px"></span>
+    "{units.round_text(@rank)} µm"
+  </p>
 }
 
 fn hint() -> Str {

@@ -44,6 +44,12 @@ pub fn pass_time(tab: BrowserTab, time: Duration) {
   wait(140ms)
 }
 
+// The same, for a test that won't look at the pixels.
+pub fn pass_unseen(tab: BrowserTab, time: Duration) {
+  tab.set_gpu_drawing(false)
+  wait(time + 140ms)
+}
+
 // This asks for a pixel's middle, since its corner may be rounded into the pixel before.
 pub fn color(tab: BrowserTab, x: Int, y: Int) -> TestColor {
   tab.color_at(css("canvas"), F64(x) + 0.5, F64(y) + 0.5)
