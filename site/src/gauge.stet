@@ -9,7 +9,10 @@ pub const fewest_edges = 4
 
 // A place on the strip, measured from its very start and from the first wall, in thousandths of a
 // cell. They're whole numbers, so that no rounding can change which cells a line is on.
-pub data Point { along: Int, across: Int }
+pub data Point { along: Coordinate, across: Coordinate }
+
+// These are the whole numbers that an F64 holds exactly.
+pub type Coordinate = Int where -(1 << 53) <= it <= 1 << 53
 
 const per_cell = 1000
 
@@ -64,6 +67,8 @@ pub fn Line.is_forgotten(self, oldest_column: Int) -> Bool { @from.columns().0 <
 // They're evenly spaced from end to end, with at least ten to a cell. From wall to wall, one is at
 // the very middle of each lane.
 fn Line.points(self) -> List<Point> {
+  claim every at in result { at.along >= @from.along }
+
   steps =
     max((@to.along - @from.along + (@to.across - @from.across).abs()).ceil_div(per_cell / 10), 1)
   List.filled_by(steps + 1, step => @point_at(step, steps))
@@ -128,10 +133,19 @@ pub type Verdict = measured(Reading) | off_strip | too_few_edges(Size)
 
 // The remembered strip begins where the picture does, though a lane that lags may remember more.
 pub fn measure(record: Strip, line: Line) -> Verdict {
+  // No reading is ever taken from the melt, or from a cell that has been forgotten.
+  claim result is :off_strip or every at in line.points() {
+    record.at(nearest_lane(at.across.floor_div(1000)), at.along.floor_div(1000)) is not none
+  }
+
   if line.is_forgotten(record.oldest_whole_column()) { return :off_strip }
-  points = line.points()
-  if points.any(at => patch_at(record, at) is none) { return :off_strip }
-  verdict_on(line.microns(), points.filter_map(at => patch_at(record, at)))
+  patches = patches_under(record, line)
+  if patches.any(patch => patch is none) { return :off_strip }
+  verdict_on(line.microns(), patches.filter_map(patch => patch))
+}
+
+fn patches_under(record: Strip, line: Line) -> List<Patch?> {
+  line.points().map(at => patch_at(record, at))
 }
 
 fn verdict_on(length: F64, patches: [Patch]) -> Verdict {
@@ -144,4 +158,92 @@ fn verdict_on(length: F64, patches: [Patch]) -> Verdict {
   if edges.size < fewest_edges { return :too_few_edges(edges.size) }
   speed = patches.sum(patch => patch.blend(strip.speed_of)) / F64(patches.size)
   :measured(Reading { length, edges, speed: units.microns_per_second(speed) })
+}
+
+// ## What a reading depends on
+
+pub proof fn is_same_from_either_end(one: Point, other: Point) {
+  claim identical(Line(one, other), Line(other, one))
+}
+
+pub proof fn depends_only_on_cells_under(line: Line, one: Strip, other: Strip) {
+  require not line.is_forgotten(one.oldest_whole_column())
+  require not line.is_forgotten(other.oldest_whole_column())
+  require every at in line.points() { agree_around(at, one, other) }
+  claim identical(measure(one, line), measure(other, line))
+
+  prove every at in line.points() { identical(patch_at(one, at), patch_at(other, at)) } by {
+    patch_is_same(at, one, other)
+  }
+
+  prove identical(patches_under(one, line), patches_under(other, line))
+}
+
+// Two strips agree on each cell whose middle is less than a lane and a column from the point.
+spec fn agree_around(at: Point, one: Strip, other: Strip) -> Bool {
+  every lane: Lane {
+    every column: Int {
+      if (lane * 1000 + 500 - at.across.clamp(0, 512_000)).abs() < 1000
+          and (column * 1000 + 500 - at.along).abs() < 1000 {
+        one.at(lane, column) == other.at(lane, column)
+      }
+    }
+  }
+}
+
+proof fn patch_is_same(at: Point, one: Strip, other: Strip) {
+  require agree_around(at, one, other)
+  claim identical(patch_at(one, at), patch_at(other, at))
+
+  ((older, newer), (near, far)) = (at.columns(), at.lanes())
+  prove older * 1000 + 500 <= at.along < older * 1000 + 1500
+  prove newer * 1000 - 500 < at.along <= newer * 1000 + 500
+  prove (near * 1000 + 500 - at.across.clamp(0, 512_000)).abs() < 1000
+  prove (far * 1000 + 500 - at.across.clamp(0, 512_000)).abs() < 1000
+  cell_is_same(at, near, older, one, other)
+  cell_is_same(at, near, newer, one, other)
+  cell_is_same(at, far, older, one, other)
+  cell_is_same(at, far, newer, one, other)
+}
+
+pub proof fn reads_same_later(line: Line, earlier: Strip, later: Strip) {
+  require later.continues(earlier) and measure(earlier, line) is not :off_strip
+  require not line.is_forgotten(later.oldest_whole_column())
+  claim identical(measure(later, line), measure(earlier, line))
+
+  prove every at in line.points() { patch_at(earlier, at) is not none }
+  prove every at in line.points() { identical(patch_at(later, at), patch_at(earlier, at)) } by {
+    patch_is_kept(at, earlier, later)
+  }
+
+  prove identical(patches_under(later, line), patches_under(earlier, line))
+}
+
+proof fn patch_is_kept(at: Point, earlier: Strip, later: Strip) {
+  require later.continues(earlier) and patch_at(earlier, at) is not none
+  require at.columns().0 >= later.oldest_whole_column()
+  claim identical(patch_at(later, at), patch_at(earlier, at))
+
+  ((older, newer), (near, far)) = (at.columns(), at.lanes())
+  prove older <= newer
+  prove later.oldest(near) <= later.oldest_whole_column()
+  prove later.oldest(far) <= later.oldest_whole_column()
+  prove earlier.at(near, newer) is not none and earlier.at(far, newer) is not none
+  prove newer < earlier.lengths[near] and newer < earlier.lengths[far]
+  cell_is_kept(near, older, earlier, later)
+  cell_is_kept(near, newer, earlier, later)
+  cell_is_kept(far, older, earlier, later)
+  cell_is_kept(far, newer, earlier, later)
+}
+
+proof fn cell_is_same(at: Point, lane: Lane, column: Int, one: Strip, other: Strip) {
+  require agree_around(at, one, other)
+  require (lane * 1000 + 500 - at.across.clamp(0, 512_000)).abs() < 1000
+  require (column * 1000 + 500 - at.along).abs() < 1000
+  claim one.at(lane, column) == other.at(lane, column)
+}
+
+proof fn cell_is_kept(lane: Lane, column: Int, earlier: Strip, later: Strip) {
+  require later.continues(earlier) and later.oldest(lane) <= column < earlier.lengths[lane]
+  claim later.at(lane, column) == earlier.at(lane, column)
 }
