@@ -42,6 +42,7 @@ canvas:active { cursor: grabbing; }
 }
 
 .tools .icon[aria-pressed="true"] { color: var(--primary-text); }
+.measure[aria-pressed="true"] { color: var(--primary-foreground); background: var(--primary); }
 .zoom > * { position: static; }
 .zoom button { background: none; border-color: transparent; box-shadow: none; }
 .speed { display: flex; align-items: center; gap: 8px; font-size: 0.82rem; }
@@ -61,5 +62,6 @@ canvas:active { cursor: grabbing; }
   .caption h1 { font-size: 1.1rem; }
   .hint { margin-bottom: 2px; }
   .tools { bottom: 8px; column-gap: 4px; }
+  .measure span { position: absolute; clip-path: inset(50%); }
   .ledger table { font-size: 0.72rem; }
 }

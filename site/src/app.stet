@@ -12,6 +12,7 @@ import ./keys
 import ./panel { Caption, Tally, Toolbar }
 import ./plate { Plate }
 import ./seeds { RandomSeeds, Seeds }
+import ./survey
 import ./units
 
 with Seeds = RandomSeeds {}
@@ -66,7 +67,7 @@ fn play_until_gpu_is_lost(edit work: Bench, canvas: HTMLCanvasElement) {
 
     graphics.resize_to_display(canvas)
     while unspent >= step_ms {
-      work.step(canvas)
+      work.step(canvas, survey.is_on)
       unspent -= step_ms
     }
 

@@ -40,7 +40,10 @@ pub fn Bench.microns_per_pixel(self, canvas: HTMLCanvasElement) -> F64 {
 }
 
 // A sixtieth of a second passes. The camera goes on moving during a pause.
-pub fn Bench.step(edit self, canvas: HTMLCanvasElement) {
+pub fn Bench.step(edit self, canvas: HTMLCanvasElement, is_measuring: Bool) {
+  // Measuring never changes the casting.
+  claim if is_measuring { identical(@cast, old @cast) }
+
   if controls.is_student_working {
     pose = student.pose(@seed, @cast.steps)
     controls.follow_student(pose.pull)
@@ -49,7 +52,7 @@ pub fn Bench.step(edit self, canvas: HTMLCanvasElement) {
     @hand = persons_hand(@camera(canvas))
   }
 
-  if not controls.is_paused { @cast.step(controls.pull, @hand) }
+  if not (controls.is_paused or is_measuring) { @cast.step(controls.pull, @hand) }
   controls.limit_zoom(@camera(canvas).zoom_to_fit(F32(@cast.length())))
   @follow_hand()
 }

@@ -5,6 +5,7 @@ import ./camera { Drag }
 import ./front { Hand, fastest_pull, longest_lead, slowest_pull }
 import ./mold
 import ./solid { Look }
+import ./survey
 
 // The student waits this long after the person's last touch before she takes over.
 const student_patience = 20s
@@ -36,6 +37,14 @@ pub fn toggle_student() {
   @is_student_welcome = not @is_student_working
   if @grip is some(:keys(_)) { @grip = none }
   keep_student_waiting.stop()
+  survey.stop()
+}
+
+pub fn toggle_measuring() {
+  if survey.is_on { return survey.stop() }
+  @is_student_welcome = false
+  @grip = none
+  survey.start()
 }
 
 pub fn let_go() {
@@ -62,7 +71,7 @@ var last_press_ms = 0.0
 const pinch_ms = 300.0
 
 pub fn press(event: PointerEvent) {
-  if event.button != 0 { return }
+  if survey.is_on or event.button != 0 { return }
   @pointers.press(event)
   is_pinch = @pointers.count() > 1 and event.time_stamp - @last_press_ms <= pinch_ms
   if not is_pinch { let_go() }
@@ -95,6 +104,7 @@ const nudge = 32.0
 // The directions are the window's, and a tall window turns the mold. The hand starts at the middle
 // of the furnace, and stays where it's put until it's let go.
 pub fn nudge_hand(right: F64, down: F64) {
+  if survey.is_on { return }
   hand = match @grip {
     some(:pointer(_)) => return
     some(:keys(held)) => held

@@ -17,6 +17,7 @@ pub type Shortcut =
   | look
   | closer
   | farther
+  | measure
   | about
 
 pub const commands: List<Command<Shortcut>> = [
@@ -33,6 +34,7 @@ pub const commands: List<Command<Shortcut>> = [
   Command { id: :look, label: "Change the look", keys: "l" },
   Command { id: :closer, label: "Look closer", keys: "up" },
   Command { id: :farther, label: "Step back", keys: "down" },
+  Command { id: :measure, label: "Measure, or stop measuring", keys: "r" },
   Command { id: :about, label: "How it works", keys: "?" },
 ]
 
@@ -53,6 +55,7 @@ pub fn press(event: KeyEvent) {
     :marks => controls.toggle_marks()
     :closer => controls.zoom_by(2.0)
     :farther => controls.zoom_by(0.5)
+    :measure => if not event.repeat { controls.toggle_measuring() }
     :about => controls.toggle_about()
     :look => controls.choose_look(Look.all[(Int(controls.look) + 1) % Look.all.size])
   }

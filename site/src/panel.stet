@@ -7,6 +7,7 @@ import ./controls
 import ./front
 import ./keepsake
 import ./solid { Look }
+import ./survey
 import ./units
 
 pub data Tally { stripes: Int = 0, forks: Int = 0, endings: Int = 0 }
@@ -41,6 +42,7 @@ view ScaleBar(microns_per_pixel: F64) {
 }
 
 fn hint() -> Str {
+  if survey.is_on { return "The casting stands still while you measure." }
   if controls.is_paused { return "Paused." }
   if controls.is_student_working { return "A student is at work. Press and drag to take over." }
   if controls.grip is some(:keys(_)) { return "Shift and an arrow moves the hand. Escape lets go." }
@@ -73,6 +75,10 @@ pub view Toolbar() {
       is_on={controls.is_student_working}
       on.toggle={controls.toggle_student()}
     />
+    <button class="small measure" aria-pressed={survey.is_on} on.click={controls.toggle_measuring()}>
+      <Icon name={icons.ruler}/>
+      <span>"Measure"</span>
+    </button>
     <div class="segmented" role="group" aria-label="Look">
       for look in Look.all {
         <button
