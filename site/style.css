@@ -27,6 +27,12 @@ canvas:active { cursor: grabbing; }
 .scale { display: flex; align-items: center; gap: 8px; margin: 4px 0 0; font-size: 0.82rem; }
 .scale span { flex: none; box-sizing: border-box; height: 7px; border: solid; border-width: 0 1px 3px; }
 
+.measuring canvas { cursor: crosshair; }
+.reticle { position: fixed; inset: 0; width: 14px; height: 14px; margin: auto; border: 2px solid white; border-radius: 3px; rotate: 45deg; box-shadow: 0 0 0 2px #000b, inset 0 0 0 2px #000b; pointer-events: none; }
+.map { position: relative; height: 32px; margin-top: 6px; background: linear-gradient(90deg, transparent 92%, #f08a3c), repeating-linear-gradient(#5b5859 0 2px, #47291b 2px 4px); cursor: pointer; pointer-events: auto; touch-action: none; user-select: none; }
+.map div { position: absolute; box-sizing: border-box; border: 2px solid white; background: rgb(255 255 255 / 0.2); }
+.whereabouts { display: flex; justify-content: space-between; margin: 2px 0 0; font-size: 0.75rem; font-variant-numeric: tabular-nums; color: var(--muted-foreground); }
+
 .tools {
   bottom: 14px;
   left: 50%;

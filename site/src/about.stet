@@ -43,6 +43,8 @@ pub view About(accounts: List<Account>, on.close) {
     <Ledger accounts={accounts}/>
     <h3 class="wide-only">"Keys"</h3>
     <shortcuts.Sheet class="shortcuts wide-only" commands={keys.commands}/>
+    <h3 class="wide-only">"Keys while measuring"</h3>
+    <shortcuts.Sheet class="shortcuts wide-only" commands={keys.measuring_commands}/>
   </dialog.Sheet>
 }
 

@@ -25,7 +25,6 @@ const most_steps = 4.25
 var screen: HTMLCanvasElement? = none
 var has_gpu: Bool? = none
 var tally = Tally {}
-var microns_per_pixel: F64? = none
 var accounts: List<Account> = []
 
 // A browser may take its GPU away, as after a long sleep, and then have none for a while. The
@@ -74,13 +73,13 @@ fn play_until_gpu_is_lost(edit work: Bench, canvas: HTMLCanvasElement) {
     work.draw(canvas, edit on_gpu)
     if keepsake.is_wanted { keepsake.save(work.portrait(on_gpu)) }
     @tally = Tally.of(work.cast)
-    @microns_per_pixel = work.microns_per_pixel(canvas)
+    survey.see(work.sight(canvas))
     if controls.shows_about { @accounts = about.accounts_of(work.cast.melt) }
   }
 }
 
 view Page() {
-  <main class="dark" on.keydown={keys.press(event)}>
+  <main class="dark" class.measuring={survey.is_on} on.keydown={keys.press(event)}>
     <canvas
       role="img"
       aria-label="Stripes of silver and copper freeze from a glowing melt. Hold the pointer down to bend the front toward it, or use Shift and the arrow keys."
@@ -90,8 +89,10 @@ view Page() {
       on.pointerup={controls.lift(event)}
       on.pointercancel={controls.lift(event)}
       on.wheel.prevent={controls.turn_wheel(event)}
+      on.contextmenu={if survey.is_on { event.prevent_default() }}
     ></canvas>
-    <Caption tally={@tally} microns_per_pixel={@microns_per_pixel}/>
+    if survey.is_on { <div class="reticle"></div> }
+    <Caption tally={@tally}/>
     <Toolbar/>
     <Tooltips/>
     if controls.shows_about {

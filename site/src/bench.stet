@@ -10,8 +10,9 @@ import ./front { Hand }
 import ./mold
 import ./plate { Plate }
 import ./scene { Scene }
+import ./sight { Sight }
 import ./student
-import ./units
+import ./survey
 
 // The strip is this long when the page opens, which fills all but the widest windows.
 const head_start_columns = 800.0
@@ -31,12 +32,16 @@ pub fn Bench.new(seed: u32) -> Bench {
 }
 
 fn Bench.camera(self, canvas: HTMLCanvasElement) -> Camera {
-  Camera(canvas.width, canvas.height, @dolly.zoom, @dolly.focus)
+  @camera_of_size(canvas.width, canvas.height)
 }
 
-// These are the page's pixels. The canvas may have more of its own, or fewer.
-pub fn Bench.microns_per_pixel(self, canvas: HTMLCanvasElement) -> F64 {
-  units.microns(F64(Camera(canvas.client_width, canvas.client_height, @dolly.zoom).pixel))
+fn Bench.camera_of_size(self, width: Int, height: Int) -> Camera {
+  at_front = Camera(width, height, @dolly.zoom, @dolly.focus)
+  if survey.middle is some(place) { at_front.centered_on(place) } else { at_front }
+}
+
+pub fn Bench.sight(self, canvas: HTMLCanvasElement) -> Sight {
+  Sight.of(@cast, @camera_of_size(canvas.client_width, canvas.client_height))
 }
 
 // A sixtieth of a second passes. The camera goes on moving during a pause.

@@ -2,7 +2,8 @@
 // x is the lead on the furnace, and whose y is the distance across the mold.
 //
 // From far away there's room for more than the mold's width, so the strip wraps as text does. The
-// front is in the bottom row, and each row above it is older.
+// front is in the bottom row, and each row above it is older. A view that has been moved back along
+// the strip has newer rows below it too.
 import shading { Vec2, vec2 }
 import ./front
 import ./mold
@@ -40,6 +41,30 @@ pub fn Camera.new(width: Int, height: Int, zoom: F32 = 1, focus: Vec2 = Vec2.zer
   Camera { corner: far_corner - size, size, pixel: size.y / short, is_turned: height > width }
 }
 
+// The same view, moved to have a place in its middle. Across the mold it stops short of that, if a
+// close view would pass a wall, or a far one would lose part of the place's row.
+pub fn Camera.centered_on(self, place: Vec2) -> Camera {
+  slack = (@size.y - mold_width).abs() / 2
+  y = place.y.clamp(mold_width / 2 - slack, mold_width / 2 + slack)
+  Camera { ..self, corner: vec2(place.x, y) - @size / 2 }
+}
+
+pub fn Camera.middle(self) -> Vec2 {
+  @place_of_drag(Drag { from: vec2(0.5, 0.5), to: vec2(0.5, 0.5) })
+}
+
+// How far along and across the mold it is from one uv to another that's `change` from it.
+pub fn Camera.span(self, change: Vec2) -> Vec2 { @unwrapped(change) - @unwrapped(Vec2.zero()) }
+
+// The least and the greatest lead and y that are in sight, in any row.
+pub fn Camera.extent(self) -> (Vec2, Vec2) {
+  far = @corner + @size
+  (
+    vec2(@corner.x - @size.x * row_at(@corner.y), max(@corner.y, 0)),
+    vec2(far.x - @size.x * @bottom_row(), min(far.y, mold_width)),
+  )
+}
+
 // `uv` runs from (0, 0) at the window's top left to (1, 1). Where the window shows a wall, the
 // place's y is beyond the mold's width.
 pub fn Camera.place(self, uv: Vec2) -> Vec2 {
@@ -55,20 +80,26 @@ fn Camera.unwrapped(self, uv: Vec2) -> Vec2 {
 // What to add to an unwrapped place for each row that it's above the front's.
 fn Camera.row_offset(self) -> Vec2 { vec2(-@size.x, row_pitch) }
 
+// The row of an unwrapped y. A wall counts as part of the row below it.
+fn row_at(y: F32) -> F32 { ((-y - wall_width) / row_pitch).ceil() }
+
+// The newest row of which the window shows at least half a lane.
+fn Camera.bottom_row(self) -> F32 { ((0.5 - @corner.y - @size.y) / row_pitch).ceil() }
+
 // A pointer that was pressed at `from`, and is now at `to`. Both are uvs.
 pub data Drag { from: Vec2, to: Vec2 }
 
 // The place in the mold that a drag has got to. It stays between the walls of the row that it began
 // in, and a wall counts as part of the row below it.
 pub fn Camera.place_of_drag(self, drag: Drag) -> Vec2 {
-  row = max(((-@unwrapped(drag.from).y - wall_width) / row_pitch).ceil(), 0)
+  row = max(row_at(@unwrapped(drag.from).y), @bottom_row())
   place = @unwrapped(drag.to) + @row_offset() * row
   vec2(place.x, place.y.clamp(0, mold_width))
 }
 
 // The pixel at which a place is drawn.
 pub fn Camera.to_window(self, place: Vec2) -> Vec2 {
-  row = max(((@corner.x - place.x) / @size.x).ceil(), 0)
+  row = max(((@corner.x - place.x) / @size.x).ceil(), @bottom_row())
   at = place - @row_offset() * row - @corner
   (if @is_turned { vec2(at.y, @size.x - at.x) } else { at }) / @pixel
 }

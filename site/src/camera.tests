@@ -57,6 +57,36 @@ test "in any view, a drag begins at the pointer, follows it between the walls, a
   }
 }
 
+test "any view can be moved to show any place, and the pointer finds it there in any row" (
+  width: Side,
+  height: Side,
+  nearness: u8,
+  goal: (u8, u8),
+  spot: (u8, u8),
+) {
+  place = uv_of(goal) * vec2(-8192, mold_width)
+  camera = Camera(width, height, 0.2 * F32(20).pow(F32(nearness) / 255)).centered_on(place)
+  window = vec2(F32(width), F32(height))
+  shown = camera.to_window(place) / window
+  expect 0 < shown.x < 1 and 0 < shown.y < 1 and (camera.place(shown) - place).length() < 0.05
+  expect camera.middle().x.is_near(place.x, 0.05)
+
+  under = camera.place(uv_of(spot))
+  if 0.5 < under.y < mold_width {
+    expect camera.place_of_drag(Drag { from: uv_of(spot), to: uv_of(spot) }) == under
+    expect (camera.to_window(under) - uv_of(spot) * window).length() < 0.5
+    (least, greatest) = camera.extent()
+    expect least.x < under.x < greatest.x and least.y < under.y < greatest.y
+  }
+}
+
+test "what's in sight is one window's length of the mold for each row" {
+  close = Camera(1000, 500, 4).centered_on(vec2(-3000, 10))
+  expect close.extent() == (vec2(-3128, 0), vec2(-2872, 128))
+  far = Camera(1000, 500, 0.5).centered_on(vec2(-4000, 256))
+  expect far.extent() == (vec2(-7072, 0), vec2(-928, 512))
+}
+
 test "a longer strip is shown from farther away, in more rows" {
   camera = Camera(1000, 500)
   expect camera.zoom_to_fit(768).is_near(0.8, 0.001)

@@ -71,7 +71,8 @@ var last_press_ms = 0.0
 const pinch_ms = 300.0
 
 pub fn press(event: PointerEvent) {
-  if survey.is_on or event.button != 0 { return }
+  if survey.is_on { return @pointers.press(event) }
+  if event.button != 0 { return }
   @pointers.press(event)
   is_pinch = @pointers.count() > 1 and event.time_stamp - @last_press_ms <= pinch_ms
   if not is_pinch { let_go() }
@@ -82,7 +83,9 @@ pub fn press(event: PointerEvent) {
 
 pub fn move(event: PointerEvent) {
   if edit @grip is some(:pointer(drag)) { drag.to = position_of(event) }
-  if @pointers.move(event) is some(motion) { zoom_by(motion.scale) }
+  motion = @pointers.move(event) else return
+  survey.move_view(-motion.dx / event.width, -motion.dy / event.height)
+  zoom_by(motion.scale)
 }
 
 pub fn lift(event: PointerEvent) {
@@ -102,9 +105,10 @@ fn position_of(event: PointerEvent) -> Vec2 {
 const nudge = 32.0
 
 // The directions are the window's, and a tall window turns the mold. The hand starts at the middle
-// of the furnace, and stays where it's put until it's let go.
+// of the furnace, and stays where it's put until it's let go. While measuring there's no hand, so
+// the same keys move the view.
 pub fn nudge_hand(right: F64, down: F64) {
-  if survey.is_on { return }
+  if survey.is_on { return survey.move_view(right / 10.0, down / 10.0) }
   hand = match @grip {
     some(:pointer(_)) => return
     some(:keys(held)) => held
@@ -121,7 +125,13 @@ pub fn nudge_hand(right: F64, down: F64) {
 
 // ## Zooming
 
-pub fn turn_wheel(event: PointerEvent) { zoom_by(gestures.wheel(event, always_zooms: true).scale) }
+pub fn turn_wheel(event: PointerEvent) {
+  if survey.is_on and event.dx.abs() > event.dy.abs() {
+    survey.move_view(event.dx / event.width, 0.0)
+  } else {
+    zoom_by(gestures.wheel(event, always_zooms: true).scale)
+  }
+}
 
 // There's no point in going farther away than it takes to see the whole strip.
 pub fn limit_zoom(farthest: F32) { @farthest_zoom = min(farthest, @zoom) }
@@ -131,6 +141,7 @@ pub fn limit_zoom(farthest: F32) { @farthest_zoom = min(farthest, @zoom) }
 pub fn zoom_by(factor: F64) {
   wanted = (@zoom * F32(factor)).clamp(@farthest_zoom, camera.closest_zoom)
   @zoom = if factor > 0.0 and (@zoom - 1) * (wanted - 1) < 0 { 1 } else { wanted }
+  if factor > 0.0 { survey.pin_view() } else { survey.return_to_front() }
 }
 
 // ## The pull

@@ -1,7 +1,9 @@
 // The keyboard's shortcuts.
+import shading { vec2 }
 import widgets/shortcuts { Command, Listener }
 import ./controls
 import ./solid { Look }
+import ./survey
 
 pub type Shortcut =
   | faster
@@ -18,15 +20,19 @@ pub type Shortcut =
   | closer
   | farther
   | measure
+  | older
+  | newer
+  | oldest
+  | newest
   | about
 
 pub const commands: List<Command<Shortcut>> = [
   Command { id: :faster, label: "Pull faster", keys: "right" },
   Command { id: :slower, label: "Pull slower", keys: "left" },
-  Command { id: :hand_right, label: "Move the hand right", keys: "shift+right" },
-  Command { id: :hand_left, label: "Move the hand left", keys: "shift+left" },
-  Command { id: :hand_up, label: "Move the hand up", keys: "shift+up" },
-  Command { id: :hand_down, label: "Move the hand down", keys: "shift+down" },
+  Command { id: :hand_right, label: "Move the hand or the view right", keys: "shift+right" },
+  Command { id: :hand_left, label: "Move the hand or the view left", keys: "shift+left" },
+  Command { id: :hand_up, label: "Move the hand or the view up", keys: "shift+up" },
+  Command { id: :hand_down, label: "Move the hand or the view down", keys: "shift+down" },
   Command { id: :let_go, label: "Let go of the front", keys: "escape" },
   Command { id: :pause, label: "Pause or resume", keys: "p" },
   Command { id: :student, label: "Hand over to the student, or take over", keys: "s" },
@@ -38,10 +44,19 @@ pub const commands: List<Command<Shortcut>> = [
   Command { id: :about, label: "How it works", keys: "?" },
 ]
 
+// These keys are left to the browser, except while measuring.
+pub const measuring_commands: List<Command<Shortcut>> = [
+  Command { id: :older, label: "Go back by a window", keys: "pageup" },
+  Command { id: :newer, label: "Go forward by a window", keys: "pagedown" },
+  Command { id: :oldest, label: "Go to the oldest strip", keys: "home" },
+  Command { id: :newest, label: "Go to the front", keys: "end" },
+]
+
 var listener = Listener()
 
 pub fn press(event: KeyEvent) {
-  shortcut = @listener.press(event, commands) else return
+  offered = if survey.is_on { commands + measuring_commands } else { commands }
+  shortcut = @listener.press(event, offered) else return
   match shortcut {
     :faster => controls.slide_to(controls.slider + 5)
     :slower => controls.slide_to(controls.slider - 5)
@@ -56,6 +71,10 @@ pub fn press(event: KeyEvent) {
     :closer => controls.zoom_by(2.0)
     :farther => controls.zoom_by(0.5)
     :measure => if not event.repeat { controls.toggle_measuring() }
+    :older => survey.move_along(-1.0)
+    :newer => survey.move_along(1.0)
+    :oldest => survey.go_to(vec2(0, 0.5))
+    :newest => survey.go_to(vec2(1, 0.5))
     :about => controls.toggle_about()
     :look => controls.choose_look(Look.all[(Int(controls.look) + 1) % Look.all.size])
   }

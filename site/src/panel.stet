@@ -6,6 +6,7 @@ import ./casting { Casting }
 import ./controls
 import ./front
 import ./keepsake
+import ./locator { Locator }
 import ./solid { Look }
 import ./survey
 import ./units
@@ -16,7 +17,7 @@ pub fn Tally.of(cast: Casting) -> Tally {
   Tally { stripes: cast.stripes.all.size, forks: cast.forks, endings: cast.endings }
 }
 
-pub view Caption(tally: Tally, microns_per_pixel: F64?) {
+pub view Caption(tally: Tally) {
   <header class="caption glass">
     <h1>"Stripes From a Melt"</h1>
     <p class="hint">{hint()}</p>
@@ -26,7 +27,10 @@ pub view Caption(tally: Tally, microns_per_pixel: F64?) {
       <li class="endings">{tally.endings.with_noun("ending")}</li>
     </ul>
     if controls.look == :tint { <p class="tints">"Slow" <span></span> "Fast"</p> }
-    if microns_per_pixel is some(scale) { <ScaleBar microns_per_pixel={scale}/> }
+    if survey.seen is some(seen) {
+      <ScaleBar microns_per_pixel={units.microns(F64(seen.lens.pixel))}/>
+      if survey.is_on { <Locator seen={seen}/> }
+    }
   </header>
 }
 
@@ -42,7 +46,7 @@ view ScaleBar(microns_per_pixel: F64) {
 }
 
 fn hint() -> Str {
-  if survey.is_on { return "The casting stands still while you measure." }
+  if survey.is_on { return "Drag on the map to go back along the strip." }
   if controls.is_paused { return "Paused." }
   if controls.is_student_working { return "A student is at work. Press and drag to take over." }
   if controls.grip is some(:keys(_)) { return "Shift and an arrow moves the hand. Escape lets go." }
@@ -99,7 +103,7 @@ pub view Toolbar() {
     <div class="zoom wide-only">
       <buttons.Buttons
         can_zoom_in={controls.zoom < camera.closest_zoom}
-        can_zoom_out={controls.zoom > controls.farthest_zoom}
+        can_zoom_out={controls.zoom > controls.farthest_zoom or survey.middle is not none}
         on.zoom={controls.zoom_by(value)}
       />
     </div>

@@ -1,7 +1,8 @@
-import test_tabs { BrowserTab, css, open_tab, wait }
+import test_tabs { BrowserTab, css, open_blank_tab, open_tab, wait }
+import ./casting { Casting }
 import ./front
 import ./seeds { Seeds }
-import ./twin { KnownSeed, hold_pointer, ledger_column, open_page, pass_unseen }
+import ./twin { KnownSeed, hold_pointer, ledger_column, open_page, pass_time, pass_unseen }
 
 with test_tabs, Seeds = KnownSeed {}
 
@@ -69,4 +70,93 @@ test "no hold from before measuring, or from during it, bends the front afterwar
   // The twin has no hand on it, and is checked against the page's ledger.
   twin.work_as_set(tab, edit cast, 1s, front.slowest_pull, none)
   expect not is_pressed(tab, "Measure")
+}
+
+// How many columns behind the front the caption says that the view's middle is.
+fn columns_back(tab: BrowserTab) -> F64 {
+  microns = tab.texts(css(".whereabouts span"))[1].cut(' ').0.to_float()
+  10.0 * (microns else panic("it isn't a number"))
+}
+
+fn tip_of(cast: Casting) -> F64 { F64(cast.strip.lengths.max() else panic("it has lanes")) }
+
+// The 800×512 window has this column and y in its middle, and `zoom` pixels for each cell.
+fn expect_view(tab: BrowserTab, cast: Casting, column: F64, y: F64, zoom: F64) {
+  pass_time(tab, 1500ms)
+  expect columns_back(tab).is_near(tip_of(cast) - column, 0.6)
+  spots = twin.spots_among(
+    cast,
+    200,
+    k => (
+      (y + F64(k * 101 % 500 - 250) / zoom).to_int_clamped(),
+      max(column + F64(k * 37 % 780 - 390) / zoom, 4.0),
+    ),
+  )
+  for spot in spots {
+    right = (F64(spot.column) + 0.5 - column) * zoom
+    down = (F64(spot.lane) + 0.5 - y) * zoom
+    shown = twin.color(tab, (400.0 + right).to_int_clamped(), (256.0 + down).to_int_clamped())
+    expect twin.looks_copper(shown) == spot.is_copper
+  }
+}
+
+test "the keys and the mouse move the view along and across, until measuring ends" {
+  set_time_limit(960s)
+  tab = open_page()
+  var cast = twin.pause_student(tab)
+  twin.let_student_work(tab, edit cast, 15s)
+  tab.press("r")
+  for key in ["end", "pageup", "home", "shift+left", "pagedown", "shift+left"] { tab.press(key) }
+  expect_view(tab, cast, 720.5, 256.0, 1.0)
+
+  for _ in 0..2 { tab.press("up") }
+  pass_unseen(tab, 2s)
+  for _ in 0..20 { tab.press("shift+down") }
+  tab.key_down("shift")
+  hold_pointer(tab, 500.0, 200.0)
+  tab.point_at(css("canvas"), 700.0, 240.0)
+  tab.pointer_up()
+  tab.key_up("shift")
+  expect_view(tab, cast, 720.5 - 50.0, 448.0 - 10.0, 4.0)
+
+  // The map's frame goes to the pointer, and has the size of what's in sight.
+  map = tab.bounding_box(css(".map"))
+  tab.point_at(css(".map"), map.width / 2.0, map.height / 2.0)
+  tab.pointer_down()
+  tab.point_at(css(".map"), map.width / 3.0, map.height / 4.0)
+  tab.pointer_up()
+  expect_view(tab, cast, 0.5 + (tip_of(cast) - 1.0) / 3.0, 128.0, 4.0)
+  frame = tab.bounding_box(css(".map div"))
+  expect (frame.x + frame.width / 2.0).is_near(map.x + map.width / 3.0, 0.5)
+  expect frame.width.is_near(map.width * 200.0 / tip_of(cast), 0.5)
+  expect frame.y.is_near(map.y + map.height / 8.0, 0.5) and frame.height == map.height / 4.0
+
+  for key in ["down", "down", "r"] { tab.press(key) }
+  pass_time(tab, 2s)
+  twin.expect_strip_is_shown(tab, cast)
+}
+
+pub fn open_phone() -> BrowserTab {
+  tab = open_blank_tab()
+  tab.add_touch_screen()
+  twin.visit_page(tab)
+  tab.resize(390, 800)
+  pass_unseen(tab, 0ms)
+  tab
+}
+
+test "two fingers drag the strip, in a window where the front climbs" {
+  set_time_limit(480s)
+  tab = open_phone()
+  tab.tap("Measure")
+  before = columns_back(tab)
+  tab.finger_down(css("canvas"), 100.0, 400.0)
+  tab.finger_down(css("canvas"), 300.0, 400.0, finger: 2)
+  for step in 1..=10 {
+    tab.finger_move(css("canvas"), 100.0, 400.0 - 10.0 * F64(step))
+    tab.finger_move(css("canvas"), 300.0, 400.0 - 10.0 * F64(step), finger: 2)
+  }
+
+  pass_unseen(tab, 0ms)
+  expect (columns_back(tab) - before).is_near(100.0 * 512.0 / 390.0, 1.5)
 }
