@@ -5,8 +5,11 @@ html, body { margin: 0; height: 100%; overflow: hidden; background: #0d0a0b; }
 canvas { position: fixed; inset: 0; width: 100%; height: 100%; touch-action: none; cursor: grab; }
 canvas:active { cursor: grabbing; }
 
+/* The caption, the notebook and the toolbar each have a row, so they never overlap. */
+main { position: fixed; inset: 14px; display: grid; grid-template: auto minmax(0, 1fr) auto / 100%; gap: 8px; align-items: start; }
+
 .glass {
-  position: fixed;
+  position: relative;
   border: 1px solid rgb(255 255 255 / 0.12);
   border-radius: 14px;
   color: var(--foreground);
@@ -14,7 +17,7 @@ canvas:active { cursor: grabbing; }
   box-shadow: 0 6px 24px rgb(0 0 0 / 0.45);
 }
 
-.caption { top: 14px; left: 14px; width: 22rem; padding: 10px 16px 12px; pointer-events: none; }
+.caption { width: 22rem; padding: 10px 16px 12px; pointer-events: none; }
 .caption h1 { margin: 0; font: 500 1.35rem/1.4 Georgia, "Times New Roman", serif; }
 .hint { margin: 0 0 6px; font-size: 0.82rem; color: var(--muted-foreground); }
 .tally { display: flex; gap: 1rem; margin: 0; padding: 0; list-style: none; font-size: 0.82rem; font-variant-numeric: tabular-nums; }
@@ -34,9 +37,8 @@ canvas:active { cursor: grabbing; }
 .whereabouts { display: flex; justify-content: space-between; margin: 2px 0 0; font-size: 0.75rem; font-variant-numeric: tabular-nums; color: var(--muted-foreground); }
 
 .tools {
-  bottom: 14px;
-  left: 50%;
-  translate: -50%;
+  grid-row: 3;
+  justify-self: center;
   display: flex;
   flex-wrap: wrap;
   align-items: center;
@@ -54,6 +56,9 @@ canvas:active { cursor: grabbing; }
 .speed { display: flex; align-items: center; gap: 8px; font-size: 0.82rem; }
 .speed input { width: 9rem; }
 
+.notes { display: flex; flex-direction: column; gap: 6px; width: min(22rem, 50vw - 30px); max-height: 100%; padding: 8px 10px; font-size: 0.82rem; }
+.notes p { margin: 0; }
+
 .about { width: min(29rem, 100vw); font-size: 0.9rem; }
 .about::backdrop { background: none; backdrop-filter: none; }
 .about header { display: flex; align-items: center; justify-content: space-between; }
@@ -63,11 +68,18 @@ canvas:active { cursor: grabbing; }
 
 .no-gpu { position: fixed; top: 45%; width: 100%; text-align: center; }
 
+/* The notebook keeps to the lower half, which leaves the front and the view's middle clear. */
+@media (orientation: portrait) {
+  main { grid-template-rows: calc(50% + 16px) minmax(0, 1fr) auto; }
+  .notes { align-self: end; justify-self: center; width: min(26rem, 100%); }
+}
+
 @media (max-width: 600px) {
-  .caption { top: 8px; left: 8px; width: calc(100vw - 16px); padding: 6px 12px 8px; }
+  main { inset: 8px; }
+  .caption { width: calc(100vw - 16px); padding: 6px 12px 8px; }
   .caption h1 { font-size: 1.1rem; }
   .hint { margin-bottom: 2px; }
-  .tools { bottom: 8px; column-gap: 4px; }
+  .tools { column-gap: 4px; }
   .measure span { position: absolute; clip-path: inset(50%); }
   .ledger table { font-size: 0.72rem; }
 }

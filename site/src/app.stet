@@ -9,6 +9,7 @@ import ./bench { Bench }
 import ./controls
 import ./keepsake
 import ./keys
+import ./notes { Notes }
 import ./panel { Caption, Tally, Toolbar }
 import ./plate { Plate }
 import ./seeds { RandomSeeds, Seeds }
@@ -64,6 +65,7 @@ fn play_until_gpu_is_lost(edit work: Bench, canvas: HTMLCanvasElement) {
     unspent = min(unspent + now - last_frame, most_steps * step_ms)
     last_frame = now
 
+    survey.read_new_lines(work.cast.strip)
     graphics.resize_to_display(canvas)
     while unspent >= step_ms {
       work.step(canvas, survey.is_on)
@@ -82,17 +84,18 @@ view Page() {
   <main class="dark" class.measuring={survey.is_on} on.keydown={keys.press(event)}>
     <canvas
       role="img"
-      aria-label="Stripes of silver and copper freeze from a glowing melt. Hold the pointer down to bend the front toward it, or use Shift and the arrow keys."
+      aria-label="Stripes of silver and copper freeze from a glowing melt. Hold the pointer down to bend the front toward it, or use Shift and the arrow keys. While measuring, the pointer or T lays a test line."
       on.mount={@screen = element}
       on.pointerdown={controls.press(event)}
       on.pointermove={controls.move(event)}
       on.pointerup={controls.lift(event)}
-      on.pointercancel={controls.lift(event)}
+      on.pointercancel={controls.cancel(event)}
       on.wheel.prevent={controls.turn_wheel(event)}
       on.contextmenu={if survey.is_on { event.prevent_default() }}
     ></canvas>
     if survey.is_on { <div class="reticle"></div> }
     <Caption tally={@tally}/>
+    if survey.is_on or not survey.book.entries.is_empty() { <Notes/> }
     <Toolbar/>
     <Tooltips/>
     if controls.shows_about {

@@ -40,6 +40,7 @@ fn Bench.camera_of_size(self, width: Int, height: Int) -> Camera {
   if survey.middle is some(place) { at_front.centered_on(place) } else { at_front }
 }
 
+// This counts the page's pixels. The canvas may have more of its own, or fewer.
 pub fn Bench.sight(self, canvas: HTMLCanvasElement) -> Sight {
   Sight.of(@cast, @camera_of_size(canvas.client_width, canvas.client_height))
 }
@@ -85,7 +86,9 @@ fn Bench.scene(self, lens: Camera) -> Scene {
 pub fn Bench.draw(self, canvas: HTMLCanvasElement, edit on_gpu: Plate) {
   lens = @camera(canvas)
   on_gpu.catch_up(@cast)
-  @scene(lens).draw(canvas, on_gpu, badges.all(@cast, @hand, controls.shows_marks, lens))
+  overlay = badges.all(@cast, @hand, controls.shows_marks, lens)
+    + badges.test_lines(survey.book.entries, survey.chosen, survey.draft(), Sight.of(@cast, lens))
+  @scene(lens).draw(canvas, on_gpu, overlay)
 }
 
 // Every GPU allows a picture that's this wide.

@@ -49,9 +49,7 @@ pub fn Camera.centered_on(self, place: Vec2) -> Camera {
   Camera { ..self, corner: vec2(place.x, y) - @size / 2 }
 }
 
-pub fn Camera.middle(self) -> Vec2 {
-  @place_of_drag(Drag { from: vec2(0.5, 0.5), to: vec2(0.5, 0.5) })
-}
+pub fn Camera.middle(self) -> Vec2 { @place_of_press(vec2(0.5, 0.5)) }
 
 // How far along and across the mold it is from one uv to another that's `change` from it.
 pub fn Camera.span(self, change: Vec2) -> Vec2 { @unwrapped(change) - @unwrapped(Vec2.zero()) }
@@ -97,9 +95,24 @@ pub fn Camera.place_of_drag(self, drag: Drag) -> Vec2 {
   vec2(place.x, place.y.clamp(0, mold_width))
 }
 
+pub fn Camera.place_of_press(self, uv: Vec2) -> Vec2 { @place_of_drag(Drag { from: uv, to: uv }) }
+
 // The pixel at which a place is drawn.
-pub fn Camera.to_window(self, place: Vec2) -> Vec2 {
-  row = max(((@corner.x - place.x) / @size.x).ceil(), @bottom_row())
+pub fn Camera.to_window(self, place: Vec2) -> Vec2 { @to_window_in(@row_of(place), place) }
+
+// The ends of a straight line, in pixels, for each row that it runs through. They're beyond the
+// window's edge where the line goes on in another row.
+pub fn Camera.line_to_window(self, older: Vec2, newer: Vec2) -> List<(Vec2, Vec2)> {
+  count = (@row_of(older) - @row_of(newer)).to_int_clamped() + 1
+  rows = List.filled_by(count, above => @row_of(newer) + F32(above))
+  rows.map(row => (@to_window_in(row, older), @to_window_in(row, newer)))
+}
+
+fn Camera.row_of(self, place: Vec2) -> F32 {
+  max(((@corner.x - place.x) / @size.x).ceil(), @bottom_row())
+}
+
+fn Camera.to_window_in(self, row: F32, place: Vec2) -> Vec2 {
   at = place - @row_offset() * row - @corner
   (if @is_turned { vec2(at.y, @size.x - at.x) } else { at }) / @pixel
 }

@@ -87,6 +87,14 @@ test "what's in sight is one window's length of the mold for each row" {
   expect far.extent() == (vec2(-7072, 0), vec2(-928, 512))
 }
 
+test "a line that runs off the end of one row goes on from the start of the next" {
+  camera = Camera(1000, 500, 0.5).centered_on(vec2(-4000, 256))
+  [lower, upper] = camera.line_to_window(vec2(-5224, 0), vec2(-4824, 400)) else panic("two rows")
+  expect upper.0 == camera.to_window(vec2(-5224, 0))
+    and lower.1 == camera.to_window(vec2(-4824, 400))
+  expect ((upper.0 + upper.1) / 2).x == 1000 and ((lower.0 + lower.1) / 2).x == 0
+}
+
 test "a longer strip is shown from farther away, in more rows" {
   camera = Camera(1000, 500)
   expect camera.zoom_to_fit(768).is_near(0.8, 0.001)

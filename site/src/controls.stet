@@ -71,7 +71,7 @@ var last_press_ms = 0.0
 const pinch_ms = 300.0
 
 pub fn press(event: PointerEvent) {
-  if survey.is_on { return @pointers.press(event) }
+  if survey.is_on { return press_to_measure(event) }
   if event.button != 0 { return }
   @pointers.press(event)
   is_pinch = @pointers.count() > 1 and event.time_stamp - @last_press_ms <= pinch_ms
@@ -81,22 +81,39 @@ pub fn press(event: PointerEvent) {
   @grip = if @pointers.count() == 1 { Grip.pointer(Drag { from: at, to: at }) } else { none }
 }
 
+// One pointer lays a line. Two move the view instead, and so does another button or Shift.
+fn press_to_measure(event: PointerEvent) {
+  @pointers.press(event)
+  if @pointers.count() == 1 and event.button == 0 and not event.shift {
+    survey.begin_stroke(position_of(event))
+  } else {
+    survey.drop_stroke()
+  }
+}
+
 pub fn move(event: PointerEvent) {
   if edit @grip is some(:pointer(drag)) { drag.to = position_of(event) }
   motion = @pointers.move(event) else return
+  if survey.stroke is not none { return survey.extend_stroke(position_of(event, margin: 0)) }
   survey.move_view(-motion.dx / event.width, -motion.dy / event.height)
   zoom_by(motion.scale)
 }
 
 pub fn lift(event: PointerEvent) {
+  survey.end_stroke(is_click: @pointers.lift(event))
+  let_go()
+}
+
+pub fn cancel(event: PointerEvent) {
   @pointers.cancel(event)
+  survey.drop_stroke()
   let_go()
 }
 
 // A drag can leave the window, but the hand stays just inside it.
-fn position_of(event: PointerEvent) -> Vec2 {
+fn position_of(event: PointerEvent, margin: F32 = 0.001) -> Vec2 {
   across = vec2(F32(event.x / max(event.width, 1.0)), F32(event.y / max(event.height, 1.0)))
-  across.map(share => share.clamp(0.001, 0.999))
+  across.map(share => share.clamp(margin, 1 - margin))
 }
 
 // ## The keys' hand

@@ -20,6 +20,7 @@ pub type Shortcut =
   | closer
   | farther
   | measure
+  | lay
   | older
   | newer
   | oldest
@@ -46,6 +47,7 @@ pub const commands: List<Command<Shortcut>> = [
 
 // These keys are left to the browser, except while measuring.
 pub const measuring_commands: List<Command<Shortcut>> = [
+  Command { id: :lay, label: "Lay a test line at the view's middle", keys: "t" },
   Command { id: :older, label: "Go back by a window", keys: "pageup" },
   Command { id: :newer, label: "Go forward by a window", keys: "pagedown" },
   Command { id: :oldest, label: "Go to the oldest strip", keys: "home" },
@@ -71,6 +73,7 @@ pub fn press(event: KeyEvent) {
     :closer => controls.zoom_by(2.0)
     :farther => controls.zoom_by(0.5)
     :measure => if not event.repeat { controls.toggle_measuring() }
+    :lay => if not event.repeat { survey.lay_at_middle() }
     :older => survey.move_along(-1.0)
     :newer => survey.move_along(1.0)
     :oldest => survey.go_to(vec2(0, 0.5))

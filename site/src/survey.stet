@@ -1,6 +1,10 @@
-// The state of measuring.
+// The state of measuring: where the view is, the line that's being laid, and the notebook.
 import shading { Vec2, vec2 }
+import ./camera { Drag }
+import ./gauge { Line }
+import ./notebook { Figures, Notebook }
 import ./sight { Sight }
+import ./strip { Strip }
 
 pub var is_on = false
 
@@ -8,6 +12,7 @@ pub fn start() { @is_on = true }
 
 pub fn stop() {
   @is_on = false
+  drop_stroke()
   return_to_front()
 }
 
@@ -53,4 +58,71 @@ pub fn move_along(windows: F64) {
 // Keeps what's in the middle of the view there, through a zoom.
 pub fn pin_view() {
   if @middle is none { move_view(0.0, 0.0) }
+}
+
+// ## Laying a line
+
+// The pointer's path, while it's laying one.
+pub var stroke: Drag? = none
+
+// These are read in the next frame, since only the page's task has the strip.
+var unread: List<Line> = []
+
+pub fn begin_stroke(uv: Vec2) { @stroke = Drag { from: uv, to: uv } }
+
+pub fn extend_stroke(uv: Vec2) {
+  if edit @stroke is some(drag) { drag.to = uv }
+}
+
+pub fn drop_stroke() { @stroke = none }
+
+// The line that the stroke has made so far.
+pub fn draft() -> Line? { (try in_sight()).line_of_drag(try @stroke) }
+
+pub fn end_stroke(is_click: Bool) {
+  drag = @stroke.take() else return
+  now = in_sight() else return
+  @unread.push(if is_click { now.line_of_click(drag.from) } else { now.line_of_drag(drag) })
+}
+
+pub fn lay_at_middle() {
+  now = in_sight() else return
+  @unread.push(now.line_of_click(vec2(0.5, 0.5)))
+}
+
+// ## The notebook
+
+pub var book = Notebook()
+
+// The number of the reading that was last taken or chosen.
+pub var chosen: Int? = none
+
+// What came of the latest line.
+pub var remark = "Drag a test line across the stripes, or click or tap for one from wall to wall."
+pub var was_refused = false
+
+pub fn read_new_lines(record: Strip) {
+  if @unread.is_empty() { return }
+  for line in replace(edit @unread, []) {
+    match gauge.measure(record, line) {
+      :measured(reading) => write_down(line, reading)
+      :off_strip => refuse("part of that line is off the frozen, remembered strip")
+      :too_few_edges(edges) =>
+        refuse("a line has to cross at least {gauge.fewest_edges} edges, and that one crosses {edges}")
+    }
+  }
+}
+
+fn write_down(line: Line, reading: gauge.Reading) {
+  number = @book.add(line, reading)
+    else return refuse("the notebook is full, with {notebook.most_entries} readings. Delete one first")
+  shown = Figures.of(reading)
+  @chosen = number
+  @remark = "Reading {number}: {shown.edges} edges in {shown.length} µm."
+  @was_refused = false
+}
+
+fn refuse(reason: Str) {
+  @remark = "Refused: {reason}."
+  @was_refused = true
 }

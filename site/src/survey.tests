@@ -1,4 +1,4 @@
-import test_tabs { BrowserTab, css, open_blank_tab, open_tab, wait }
+import test_tabs { BrowserTab, css, open_tab, wait }
 import ./casting { Casting }
 import ./front
 import ./seeds { Seeds }
@@ -136,18 +136,9 @@ test "the keys and the mouse move the view along and across, until measuring end
   twin.expect_strip_is_shown(tab, cast)
 }
 
-pub fn open_phone() -> BrowserTab {
-  tab = open_blank_tab()
-  tab.add_touch_screen()
-  twin.visit_page(tab)
-  tab.resize(390, 800)
-  pass_unseen(tab, 0ms)
-  tab
-}
-
 test "two fingers drag the strip, in a window where the front climbs" {
   set_time_limit(480s)
-  tab = open_phone()
+  tab = twin.open_phone()
   tab.tap("Measure")
   before = columns_back(tab)
   tab.finger_down(css("canvas"), 100.0, 400.0)

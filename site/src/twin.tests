@@ -36,6 +36,15 @@ pub fn visit_page(tab: BrowserTab) {
   pass_time(tab, 200ms)
 }
 
+pub fn open_phone() -> BrowserTab {
+  tab = open_blank_tab()
+  tab.add_touch_screen()
+  visit_page(tab)
+  tab.resize(390, 800)
+  pass_unseen(tab, 0ms)
+  tab
+}
+
 // The GPU is drawn in software, so only the last frames are drawn.
 pub fn pass_time(tab: BrowserTab, time: Duration) {
   tab.set_gpu_drawing(false)
