@@ -58,6 +58,13 @@ main { position: fixed; inset: 14px; display: grid; grid-template: auto minmax(0
 
 .notes { display: flex; flex-direction: column; gap: 6px; width: min(22rem, 50vw - 30px); max-height: 100%; padding: 8px 10px; font-size: 0.82rem; }
 .notes p { margin: 0; }
+.notes header { display: flex; align-items: center; }
+.notes h2 { flex: 1; margin: 0; font: 500 1.05rem/1.4 Georgia, "Times New Roman", serif; }
+.readings { min-height: 0; overflow: auto; font-variant-numeric: tabular-nums; }
+.readings :is(th, td) { height: auto; padding: 1px 3px; font-size: 0.8rem; }
+.readings thead th { white-space: normal; vertical-align: top; font-size: 0.7rem; line-height: 1.2; }
+.readings tr:has(small) > * { padding-bottom: 1.1rem; }
+.readings small { position: absolute; bottom: 2px; left: 8px; white-space: nowrap; color: var(--muted-foreground); }
 
 .about { width: min(29rem, 100vw); font-size: 0.9rem; }
 .about::backdrop { background: none; backdrop-filter: none; }

@@ -1,3 +1,4 @@
+import ./gauge { Reading }
 import ./stripes
 
 // A casting whose latest step made its first fork.
@@ -25,4 +26,12 @@ test "an ending's outline has corners, and a fork's doesn't" {
   badge = outline(Mark { fate, column: 0.0, y: 0.0, step: 0 }, vec2(0, 0), 20, 1, 1)
   expect badge.color_at(vec2(badge.radius, badge.radius)).a == alpha
   expect badge.color_at(vec2(0, 0)).a == 0
+}
+
+test "a line and its ticks are drawn until any strip under it is forgotten" {
+  line = Line(Point.nearest(100.5, 10.0), Point.nearest(300.0, 90.0))
+  reading = Reading { length: 21.5, edges: List.filled(4, line.middle()), speed: 3.0 }
+  (oldest, count) = each((100, 5), (101, 0))
+  seen = Sight { lens: Camera(800, 512), furnace: 8200.0, oldest, tip: oldest + 8192 }
+  expect test_lines([Entry { number: 1, line, reading }], 1, none, seen).size == count
 }

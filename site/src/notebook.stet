@@ -1,5 +1,6 @@
 // The readings that have been taken, and how they're written down.
 import csv
+import fields { Fields }
 import ./gauge { Line, Reading }
 
 pub const most_entries = 50
@@ -45,6 +46,7 @@ pub fn Notebook.delete(edit self, number: Int) {
 
 // A reading's values, as they're shown and saved.
 pub data Figures { length: Text, edges: Text, spacing: Text, speed: Text, product: Text }
+pub Figures is Fields
 
 pub fn Figures.of(reading: Reading) -> Figures {
   Figures {

@@ -1,8 +1,112 @@
 // The notebook's panel.
+import browser
+import fields { Fields }
+import icons { Icon }
+import extra/data_table
+import ./notebook { Figures }
 import ./survey
 
 pub view Notes() {
-  <section class="notes glass" aria-label="Notebook">
-    <p role="status" class.warning={survey.was_refused}>{survey.remark}</p>
+  var is_open = true
+
+  <section class="notes glass" aria-label="Notebook" tabindex="-1">
+    <header>
+      <h2>"Notebook"</h2>
+      <button
+        class="small ghost"
+        disabled={survey.book.entries.is_empty()}
+        on.click={Files.download(File([survey.book.to_csv()], "readings.csv", type: "text/csv"))}
+      >
+        "Save as CSV"
+      </button>
+      <button
+        class="small ghost icon"
+        aria-label="Show the readings"
+        aria-expanded={@is_open}
+        on.click={@is_open = not @is_open}
+      >
+        <Icon name={if @is_open { icons.chevrons_down_up } else { icons.chevrons_up_down }}/>
+      </button>
+    </header>
+    if survey.is_on {
+      <p role="status" class.warning={survey.was_refused}>{survey.remark}</p>
+    }
+    if @is_open { <Readings/> }
   </section>
+}
+
+data Row { number: Int, shown: Figures, is_forgotten: Bool }
+Row is Fields
+
+view Readings() {
+  live rows = survey.book.entries.map(entry => Row {
+    number: entry.number,
+    shown: Figures.of(entry.reading),
+    is_forgotten: survey.forgotten.has(entry.number),
+  })
+
+  live columns = [
+    data_table.column("number", "No.", sortable: false),
+    figure_column("shown.length", "Length µm"),
+    figure_column("shown.edges", "Edges"),
+    figure_column("shown.spacing", "Spacing µm"),
+    figure_column("shown.speed", "Speed µm/s"),
+    figure_column("shown.product", "Spacing² × speed µm³/s"),
+    data_table.actions_column("Delete", width: 48),
+  ]
+  live table = data_table.table(@rows, row => "{row.number}", @columns, data_table.Query {
+    page_size: notebook.most_entries,
+  })
+
+  task show_chosen {
+    restart on survey.chosen
+
+    number = survey.chosen else return
+    await next_draw()
+    Window.scroll_into_view("reading-{number}")
+  }
+
+  <data_table.Table
+    class="readings"
+    table={@table}
+    label="Readings"
+    empty="No readings yet."
+    cards={false}
+  >
+    view cell(row, field) {
+      match field {
+        "number" => <Number row={row}/>
+        "actions" => <DeleteButton number={row.number}/>
+        else => "{@table.cell_text(row, field)}"
+      }
+    }
+  </data_table.Table>
+}
+
+fn figure_column(field: Str, label: Str) -> data_table.Column {
+  data_table.column(field, label, sortable: false, numeric: true)
+}
+
+// The button covers its whole row.
+view Number(row: Row) {
+  <button
+    id="reading-{row.number}"
+    class="plain row-link"
+    aria-label="Reading {row.number}"
+    aria-current={survey.chosen == row.number}
+    on.click={survey.choose(row.number)}
+  >
+    "{row.number}"
+  </button>
+  if row.is_forgotten { <small>"Its strip is forgotten."</small> }
+}
+
+view DeleteButton(number: Int) {
+  <button
+    class="small ghost icon"
+    aria-label="Delete reading {number}"
+    on.click={survey.delete(number)}
+  >
+    <Icon name={icons.x}/>
+  </button>
 }

@@ -1,4 +1,6 @@
-import test_tabs { BrowserTab, TestColor, css, role }
+import shading { vec2 }
+import test_tabs { BrowserTab, TestColor, becomes_true, css }
+import ./camera { Camera }
 import ./casting { Casting }
 import ./seeds { Seeds }
 import ./strip
@@ -119,4 +121,109 @@ test "on a phone, a tap lays a line from the left wall to the right one, and a p
   tab.finger_down(css("canvas"), 100.0, 400.0)
   tab.cancel_touch()
   expect status(tab) == laid
+}
+
+// Each row's number and five figures.
+fn rows_of(tab: BrowserTab) -> List<List<Text>> {
+  pass_unseen(tab, 0ms)
+  cells = tab.texts(css(".readings tbody tr > :nth-child(-n+6)"))
+  List.filled_by(cells.size / 6, row => List.filled_by(6, column => cells[6 * row + column]))
+}
+
+fn number_in(text: Str) -> F64 { text.to_float() else panic("it isn't a number") }
+
+test "three speeds give three readings, which can be found again, repeated, deleted and saved" {
+  set_time_limit(3600s)
+  tab = open_page()
+  var cast = twin.pause_student(tab)
+  for (speed, time, spacing, recorded) in [
+    (0, 120s, 2.1, "0.94"),
+    (50, 60s, 1.3, "2.82"),
+    (80, 30s, 1.1, "5.46"),
+  ] {
+    twin.work_by_hand(tab, edit cast, time, speed)
+    tab.click("Measure")
+    click_at(tab, F64(twin.x_of(cast, cast.front.reach[300] - 20.0)), 300.0)
+    tab.click("Measure")
+
+    row = rows_of(tab).last() else panic("there's no reading")
+    edges = cast.stripes.all.size - 1
+    expect tab.is_visible("{edges + 1} stripes")
+    expect row[1..5] == ["51.2", "{edges}", (102.4 / F64(edges)).to_fixed(2), recorded]
+    expect number_in(row[3]).is_near(spacing, 0.15)
+    expect number_in(row[5]).is_near((102.4 / F64(edges)).powi(2) * number_in(recorded), 0.03)
+  }
+
+  twin.work_by_hand(tab, edit cast, 10s, speed: 100)
+  for label in ["Measure", "Reading 1", "Zoom in", "Zoom in", "Ink"] { tab.click(label) }
+  pass_time(tab, 2s)
+  expect tab.is_disabled("Zoom in") and is_yellow(color(tab, 400, 100))
+  click_at(tab, 401.0, 100.0)
+  rows = rows_of(tab)
+  expect rows[3][0] == "4" and rows[3][1..] == rows[0][1..]
+
+  tab.click("Delete reading 4")
+  click_at(tab, 399.0, 300.0)
+  kept = rows_of(tab)
+  expect kept.map(row => row[0]) == ["1", "2", "3", "5"] and kept[3][1..] == kept[0][1..]
+
+  tab.click("Save as CSV")
+  expect becomes_true(5s, () => tab.downloads().size == 1)
+  saved = tab.downloads()[0].text()
+  expect saved.lines()[0] == "number,length_um,edges,spacing_um,speed_um_per_s"
+  expect saved.lines()[1..].join(" ") == kept.map(row => row[..5].join(",")).join(" ")
+}
+
+test "a reading outlasts its strip, and the oldest row can still be measured" {
+  set_time_limit(3600s)
+  tab = open_page()
+  var cast = twin.pause_student(tab)
+  for key in ["r", "t", "r"] { tab.press(key) }
+  before = rows_of(tab)[0]
+  expect before[0] == "1"
+  twin.work_by_hand(tab, edit cast, 120s, speed: 100)
+  expect rows_of(tab)[0][1..] == before[1..] and tab.is_visible("Its strip is forgotten.")
+
+  for label in ["Measure", "Reading 1"] { tab.click(label) }
+  expect status(tab) == "The strip under reading 1 is forgotten."
+  tab.press("pageup")
+  tab.click("Show all")
+  pass_unseen(tab, 2s)
+  lens = Camera(800, 512, Camera(800, 512).zoom_to_fit(F32(cast.length())))
+  start = lens.to_window(vec2(F32(-cast.length()), 256))
+  (x, y) = (F64(max(start.x + 10, 700).round()), F64(start.y.round()))
+  click_at(tab, x, y)
+  column = cast.strip.oldest_whole_column() + ((F32(x) - start.x) * lens.pixel).to_int_clamped()
+  expect status(tab) == wall_to_wall(2, cast, column)
+  pass_time(tab, 0ms)
+  expect [x - 1.0, x].any(at => is_yellow(color(tab, at.to_int_clamped(), y.to_int_clamped())))
+
+  tab.click("Reading 2")
+  for _ in 0..5 { tab.press("up") }
+  pass_unseen(tab, 2s)
+  click_at(tab, 400.0, 100.0)
+  rows = rows_of(tab)
+  expect tab.is_disabled("Zoom in") and rows[2][1..] == rows[1][1..]
+}
+
+test "the notebook holds 50 readings, and outlasts losing the GPU but not a reload" {
+  set_time_limit(480s)
+  tab = open_page()
+  tab.press("r")
+  tab.press("shift+left")
+  for _ in 0..51 { tab.press("t") }
+  expect status(tab) == "Refused: the notebook is full, with 50 readings. Delete one first."
+  rows = rows_of(tab)
+  expect rows.size == 50
+
+  tab.lose_gpu(missing_for: 1s)
+  tab.click("Delete reading 50")
+  pass_time(tab, 3s)
+  expect rows_of(tab) == rows[..49] and [399, 400].any(x => is_blue(color(tab, x, 100)))
+  tab.press("t")
+  expect status(tab).starts_with("Reading 51: ")
+
+  tab.reload()
+  tab.press("r")
+  expect tab.is_visible("No readings yet.")
 }

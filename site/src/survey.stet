@@ -8,7 +8,10 @@ import ./strip { Strip }
 
 pub var is_on = false
 
-pub fn start() { @is_on = true }
+pub fn start() {
+  @is_on = true
+  say("Drag a test line across the stripes, or click or tap for one from wall to wall.")
+}
 
 pub fn stop() {
   @is_on = false
@@ -94,11 +97,17 @@ pub fn lay_at_middle() {
 
 pub var book = Notebook()
 
+live oldest_column = @seen?.oldest else 0
+
+// The numbers of the readings whose strip has been forgotten.
+pub live forgotten =
+  @book.entries.filter_map(entry => if entry.line.is_forgotten(@oldest_column) { entry.number } else { none })
+
 // The number of the reading that was last taken or chosen.
 pub var chosen: Int? = none
 
-// What came of the latest line.
-pub var remark = "Drag a test line across the stripes, or click or tap for one from wall to wall."
+// What came of the last thing that was done.
+pub var remark = ""
 pub var was_refused = false
 
 pub fn read_new_lines(record: Strip) {
@@ -118,7 +127,26 @@ fn write_down(line: Line, reading: gauge.Reading) {
     else return refuse("the notebook is full, with {notebook.most_entries} readings. Delete one first")
   shown = Figures.of(reading)
   @chosen = number
-  @remark = "Reading {number}: {shown.edges} edges in {shown.length} µm."
+  say("Reading {number}: {shown.edges} edges in {shown.length} µm.")
+}
+
+pub fn choose(number: Int) {
+  entry = @book.entries.first_where(entry => entry.number == number) else return
+  @chosen = number
+  now = in_sight() else return
+  if @forgotten.has(number) { return say("The strip under reading {number} is forgotten.") }
+  @middle = now.place_of(entry.line.middle())
+  say("Reading {number} is the yellow line.")
+}
+
+pub fn delete(number: Int) {
+  @book.delete(number)
+  if @chosen == number { @chosen = none }
+  say("Deleted reading {number}.")
+}
+
+fn say(sentence: Str) {
+  @remark = sentence
   @was_refused = false
 }
 
