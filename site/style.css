@@ -45,7 +45,7 @@ main { position: fixed; inset: 14px; display: grid; grid-template: auto minmax(0
   justify-content: center;
   gap: 4px 8px;
   width: max-content;
-  max-width: calc(100vw - 16px);
+  max-width: 100%;
   padding: 6px 10px;
 }
 
@@ -59,12 +59,30 @@ main { position: fixed; inset: 14px; display: grid; grid-template: auto minmax(0
 .notes { display: flex; flex-direction: column; gap: 6px; width: min(22rem, 50vw - 30px); max-height: 100%; padding: 8px 10px; font-size: 0.82rem; }
 .notes p { margin: 0; }
 .notes header { display: flex; align-items: center; }
-.notes h2 { flex: 1; margin: 0; font: 500 1.05rem/1.4 Georgia, "Times New Roman", serif; }
+.notes header > :first-child { flex: 1; }
+.notes [role="tab"] { min-height: 0; height: 2rem; padding-block: 0; }
+.notes [role="tabpanel"] { display: flex; flex-direction: column; min-height: 0; margin: 0; padding: 0; overflow: auto; }
+.notes h2 { margin: 0; font: 500 1.05rem/1.4 Georgia, "Times New Roman", serif; }
 .readings { min-height: 0; overflow: auto; font-variant-numeric: tabular-nums; }
 .readings :is(th, td) { height: auto; padding: 1px 3px; font-size: 0.8rem; }
 .readings thead th { white-space: normal; vertical-align: top; font-size: 0.7rem; line-height: 1.2; }
 .readings tr:has(small) > * { padding-bottom: 1.1rem; }
+.readings .row-link { scroll-margin: 2.5rem 0 1.5rem; }
 .readings small { position: absolute; bottom: 2px; left: 8px; white-space: nowrap; color: var(--muted-foreground); }
+
+.plot { display: flex; flex-direction: column; flex: none; margin: 0; }
+[role="tabpanel"] .plot { flex: initial; min-height: 150px; }
+.plot > svg { display: block; width: 100%; height: 170px; min-height: 0; }
+.plot text { font-size: 12px; text-anchor: middle; fill: var(--foreground); }
+.plot .spacings text { text-anchor: end; }
+.plot g line { stroke: rgb(255 255 255 / 0.2); }
+.plot circle { fill: #45b3ff; stroke: #120c0c; }
+.plot circle.chosen { fill: #ffed27; }
+.plot line.fit { stroke: #f08a3c; stroke-width: 2; }
+.plot line.theory { stroke: #b8b0ac; stroke-dasharray: 4 3; }
+.plot figcaption { display: flex; justify-content: center; gap: 1.2rem; margin: 0; font-size: inherit; color: inherit; }
+.plot span::before { content: ""; display: inline-block; width: 20px; margin-right: 6px; vertical-align: middle; border-top: 2px solid #f08a3c; }
+.plot span.theory::before { border-top: 1px dashed #b8b0ac; }
 
 .about { width: min(29rem, 100vw); font-size: 0.9rem; }
 .about::backdrop { background: none; backdrop-filter: none; }
@@ -81,12 +99,21 @@ main { position: fixed; inset: 14px; display: grid; grid-template: auto minmax(0
   .notes { align-self: end; justify-self: center; width: min(26rem, 100%); }
 }
 
+@media (orientation: landscape) and (max-height: 480px) {
+  .caption { grid-area: 1 / 1; }
+  .notes { grid-area: 1 / 1 / 3; justify-self: end; }
+}
+
+@media (max-width: 880px) {
+  .speed input { width: 7rem; }
+  .measure span { position: absolute; clip-path: inset(50%); }
+}
+
 @media (max-width: 600px) {
   main { inset: 8px; }
   .caption { width: calc(100vw - 16px); padding: 6px 12px 8px; }
   .caption h1 { font-size: 1.1rem; }
   .hint { margin-bottom: 2px; }
-  .tools { column-gap: 4px; }
-  .measure span { position: absolute; clip-path: inset(50%); }
+  .tools { gap: 2px 4px; padding-block: 3px; }
   .ledger table { font-size: 0.72rem; }
 }

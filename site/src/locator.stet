@@ -11,7 +11,9 @@ pub view Locator(seen: Sight) {
   live behind = units.microns(F64(seen.tip) - seen.column(seen.lens.middle()))
 
   fn follow(event: PointerEvent) {
-    if @is_held { survey.go_to(vec2(F32(event.x / event.width), F32(event.y / event.height))) }
+    if @is_held {
+      survey.go_to(vec2(F32(event.x / event.width), F32(event.y / event.height)))
+    }
   }
 
   <div

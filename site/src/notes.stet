@@ -3,15 +3,46 @@ import browser
 import fields { Fields }
 import icons { Icon }
 import extra/data_table
+import widgets/tabs
 import ./notebook { Figures }
+import ./plot { Plot }
 import ./survey
+
+table Leaf | label: Str {
+  readings | "Table"
+  plot     | "Plot"
+}
+
+// Any other window shows the table or the plot, and not both.
+const roomy_window = "(orientation: landscape) and (min-height: 700px)"
 
 pub view Notes() {
   var is_open = true
+  var leaf = Leaf.readings
+  var is_roomy = Window.matches_media(roomy_window)
+
+  task follow_window {
+    loop {
+      await Window.wait_for(["resize"])
+      @is_roomy = Window.matches_media(roomy_window)
+    }
+  }
 
   <section class="notes glass" aria-label="Notebook" tabindex="-1">
     <header>
-      <h2>"Notebook"</h2>
+      if @is_roomy or not @is_open {
+        <h2>"Notebook"</h2>
+      } else {
+        <tabs.Tabs
+          id="leaves"
+          aria-label="Notebook"
+          items={Leaf.all}
+          selected={@leaf}
+          on.select={@leaf = value}
+        >
+          view label(tab) { {tab.label} }
+        </tabs.Tabs>
+      }
       <button
         class="small ghost"
         disabled={survey.book.entries.is_empty()}
@@ -31,7 +62,17 @@ pub view Notes() {
     if survey.is_on {
       <p role="status" class.warning={survey.was_refused}>{survey.remark}</p>
     }
-    if @is_open { <Readings/> }
+    if @is_open and @is_roomy {
+      <Readings/>
+      <Plot entries={survey.book.entries} chosen={survey.chosen}/>
+    } else if @is_open {
+      <tabs.Panel id="leaves">
+        match @leaf {
+          :readings => <Readings/>
+          :plot => <Plot entries={survey.book.entries} chosen={survey.chosen}/>
+        }
+      </tabs.Panel>
+    }
   </section>
 }
 

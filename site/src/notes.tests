@@ -1,5 +1,5 @@
 import shading { vec2 }
-import test_tabs { BrowserTab, TestColor, becomes_true, css }
+import test_tabs { BoundingBox, BrowserTab, TestColor, becomes_true, css }
 import ./camera { Camera }
 import ./casting { Casting }
 import ./seeds { Seeds }
@@ -132,7 +132,49 @@ fn rows_of(tab: BrowserTab) -> List<List<Text>> {
 
 fn number_in(text: Str) -> F64 { text.to_float() else panic("it isn't a number") }
 
-test "three speeds give three readings, which can be found again, repeated, deleted and saved" {
+// Reads a pixel's value off an axis, by the lines and labels of its first two ticks.
+fn value_on(tab: BrowserTab, axis: Str, box: BoundingBox, middle: fn(BoundingBox) -> F64) -> F64 {
+  ticks = tab.bounding_boxes(css(".plot .{axis} line")).map(tick => middle(tick))
+  labels = tab.texts(css(".plot .{axis} text")).map(label => number_in(label))
+  labels[0] * (labels[1] / labels[0]).pow((middle(box) - ticks[0]) / (ticks[1] - ticks[0]))
+}
+
+// The speed and spacing at the middle of each of the plot's points.
+fn points_of(tab: BrowserTab) -> List<(F64, F64)> {
+  tab.click("Plot")
+  var points = List<(F64, F64)>()
+  for dot in tab.bounding_boxes(css(".plot circle")) {
+    speed = value_on(tab, "speeds", dot, box => box.x + box.width / 2.0)
+    points.push((speed, value_on(tab, "spacings", dot, box => box.y + box.height / 2.0)))
+  }
+
+  tab.click("Table")
+  points
+}
+
+fn expect_plot_of_three(tab: BrowserTab) {
+  points = points_of(tab)
+  expect points.size == 3
+  for index, row in rows_of(tab) {
+    expect points[index].0.is_near(number_in(row[4]), 0.02)
+    expect points[index].1.is_near(number_in(row[3]), 0.02)
+  }
+
+  tab.click("Plot")
+  [fit, theory] = tab.texts(css(".plot figcaption span")) else panic("there's no slope")
+  slope = -number_in(fit.replace("Slope −", ""))
+  expect slope.is_near(-0.4, 0.05) and theory == "Theory −0.50"
+  expect (fall_of(tab, "fit") / fall_of(tab, "theory")).is_near(slope / -0.5, 0.011)
+  tab.click("Table")
+}
+
+fn fall_of(tab: BrowserTab, line: Str) -> F64 {
+  ends = ["y1", "y2"].map(end => number_in(tab.attribute(css("line.{line}"), end) else ""))
+  expect ends[1] > ends[0]
+  ends[1] - ends[0]
+}
+
+test "three speeds give three readings, which can be plotted, found again, repeated, deleted and saved" {
   set_time_limit(3600s)
   tab = open_page()
   var cast = twin.pause_student(tab)
@@ -153,6 +195,8 @@ test "three speeds give three readings, which can be found again, repeated, dele
     expect number_in(row[3]).is_near(spacing, 0.15)
     expect number_in(row[5]).is_near((102.4 / F64(edges)).powi(2) * number_in(recorded), 0.03)
   }
+
+  expect_plot_of_three(tab)
 
   twin.work_by_hand(tab, edit cast, 10s, speed: 100)
   for label in ["Measure", "Reading 1", "Zoom in", "Zoom in", "Ink"] { tab.click(label) }
@@ -180,9 +224,11 @@ test "a reading outlasts its strip, and the oldest row can still be measured" {
   var cast = twin.pause_student(tab)
   for key in ["r", "t", "r"] { tab.press(key) }
   before = rows_of(tab)[0]
-  expect before[0] == "1"
+  point = points_of(tab)
+  expect before[0] == "1" and point.size == 1
   twin.work_by_hand(tab, edit cast, 120s, speed: 100)
   expect rows_of(tab)[0][1..] == before[1..] and tab.is_visible("Its strip is forgotten.")
+  expect points_of(tab) == point
 
   for label in ["Measure", "Reading 1"] { tab.click(label) }
   expect status(tab) == "The strip under reading 1 is forgotten."
@@ -226,4 +272,26 @@ test "the notebook holds 50 readings, and outlasts losing the GPU but not a relo
   tab.reload()
   tab.press("r")
   expect tab.is_visible("No readings yet.")
+}
+
+test "on a phone, the table and the plot fit, and leave the front and the view's middle clear" {
+  set_time_limit(480s)
+  tab = open_phone()
+  tab.tap("Measure")
+  for _ in 0..12 { tab.press("t") }
+  expect rows_of(tab).size == 12 and not tab.overflows_horizontally(css(".readings"))
+  expect tab.bounding_box("Delete reading 12").overlaps(tab.bounding_box(css(".readings")))
+  for (leaf, content) in [("Table", ".readings"), ("Plot", ".plot figcaption")] {
+    tab.tap(leaf)
+    [caption, notes, tools] = tab.bounding_boxes(css(".glass")) else panic("there are three panels")
+    expect caption.y + caption.height < 180.0 and notes.y > 420.0
+    expect notes.y + notes.height < tools.y and tools.y + tools.height < 800.0
+    expect 0.0 < notes.x and notes.x + notes.width < 390.0
+    inside = tab.bounding_box(css(content))
+    expect inside.y + inside.height < notes.y + notes.height
+  }
+
+  expect tab.bounding_box(css(".plot > svg")).height > 150.0
+  expect tab.count(css(".plot circle")) == 12 and tab.count(css("line.fit")) == 0
+  expect tab.is_visible("A slope needs one speed at least 1.5 times another.")
 }

@@ -79,7 +79,11 @@ pub view Toolbar() {
       is_on={controls.is_student_working}
       on.toggle={controls.toggle_student()}
     />
-    <button class="small measure" aria-pressed={survey.is_on} on.click={controls.toggle_measuring()}>
+    <button
+      class="small measure"
+      aria-pressed={survey.is_on}
+      on.click={controls.toggle_measuring()}
+    >
       <Icon name={icons.ruler}/>
       <span>"Measure"</span>
     </button>

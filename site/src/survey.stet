@@ -100,8 +100,11 @@ pub var book = Notebook()
 live oldest_column = @seen?.oldest else 0
 
 // The numbers of the readings whose strip has been forgotten.
-pub live forgotten =
-  @book.entries.filter_map(entry => if entry.line.is_forgotten(@oldest_column) { entry.number } else { none })
+pub live forgotten = @book.entries.filter_map(entry => if entry.line.is_forgotten(@oldest_column) {
+  entry.number
+} else {
+  none
+})
 
 // The number of the reading that was last taken or chosen.
 pub var chosen: Int? = none
@@ -116,15 +119,17 @@ pub fn read_new_lines(record: Strip) {
     match gauge.measure(record, line) {
       :measured(reading) => write_down(line, reading)
       :off_strip => refuse("part of that line is off the frozen, remembered strip")
-      :too_few_edges(edges) =>
-        refuse("a line has to cross at least {gauge.fewest_edges} edges, and that one crosses {edges}")
+      :too_few_edges(edges) => refuse(
+        "a line has to cross at least {gauge.fewest_edges} edges, and that one crosses {edges}"
+      )
     }
   }
 }
 
 fn write_down(line: Line, reading: gauge.Reading) {
-  number = @book.add(line, reading)
-    else return refuse("the notebook is full, with {notebook.most_entries} readings. Delete one first")
+  number = @book.add(line, reading) else return refuse(
+    "the notebook is full, with {notebook.most_entries} readings. Delete one first"
+  )
   shown = Figures.of(reading)
   @chosen = number
   say("Reading {number}: {shown.edges} edges in {shown.length} µm.")
