@@ -91,7 +91,7 @@ main { position: fixed; inset: 14px; display: grid; grid-template: auto minmax(0
 .ledger { font-variant-numeric: tabular-nums; }
 .ledger tbody tr:last-child { font-weight: 600; }
 
-.no-gpu { position: fixed; top: 45%; width: 100%; text-align: center; }
+.no-gpu { position: fixed; top: 45%; left: 0; width: 100%; text-align: center; }
 
 /* The notebook keeps to the lower half, which leaves the front and the view's middle clear. */
 @media (orientation: portrait) {

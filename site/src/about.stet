@@ -39,6 +39,25 @@ pub view About(accounts: List<Account>, on.close) {
       "sags and forks. Pull slower, and the narrow ones are squeezed out. Stripes grow at right "
       "angles to the front, so a bulge spreads them and a hollow crowds them."
     </p>
+    <h3>"An experiment"</h3>
+    <p>
+      "Hold one speed until the stripes settle. Then press Measure, and click or tap behind the front "
+      "to lay a test line from wall to wall, or drag one of your own. A pair of stripes has two edges, "
+      "so the spacing is twice the line's length, divided by the edges that it crosses. The speed is "
+      "the mean of what the strip recorded there as it froze."
+    </p>
+    <p>
+      "Do that at several speeds. Theory says that spacing² × speed stays the same, so on logarithmic "
+      "axes the points should fall along a slope of −0.50."
+    </p>
+    <p>
+      "Lay each line at right angles to the stripes. A slanting line crosses fewer edges, so it reads "
+      "too wide: twice too wide, at 30° to the stripes."
+    </p>
+    <p>
+      "To go back along the strip while measuring, drag on the map, or drag the strip with two "
+      "fingers, the right button or Shift."
+    </p>
     <h3>"Where the atoms are"</h3>
     <Ledger accounts={accounts}/>
     <h3 class="wide-only">"Keys"</h3>

@@ -87,9 +87,9 @@ pub fn test_lines(entries: [Entry], chosen: Int?, draft: Line?, seen: Sight) -> 
 fn add_line(edit badges: List<Badge>, line: Line, edges: [Point], color: Rgb, seen: Sight) {
   unit = unit_of(seen.lens)
   pieces = seen.lens.line_to_window(seen.place_of(line.from), seen.place_of(line.to))
-  tick = (pieces[0].1 - pieces[0].0).normalize_or_zero().rotate(vec2(0, 1)) * max(5 * unit, 4)
+  tick = (pieces[0].1 - pieces[0].0).normalize_or_zero().rotate(vec2(0, 1)) * max(5 * unit, 6)
   for edge in edges {
-    badges.push(dash(seen.lens.to_window(seen.place_of(edge)), tick, 0.7 * unit, color))
+    badges.push(dash(seen.lens.to_window(seen.place_of(edge)), tick, max(0.7 * unit, 0.8), color))
   }
 
   for (from, to) in pieces {

@@ -21,6 +21,15 @@ test "a fork ripples where it happened, and then shows only if marks are asked f
   expect all(cast, none, true, lens).any(badge => badge.center.y == ripple.center.y)
 }
 
+test "a mark is drawn at its place in a view that has been moved, even in a row below the middle" {
+  cast = just_forked()
+  place = vec2(F32(cast.marks[0].column - cast.front.furnace), F32(cast.marks[0].y))
+  (zoom, aside) = each((F32(4), F32(-50)), (F32(0.3), F32(-2500)))
+  lens = Camera(800, 512, zoom).centered_on(place + vec2(aside, 0))
+  uv = all(cast, none, true, lens)[1].center / vec2(800, 512)
+  expect 0 < uv.x < 1 and 0 < uv.y < 1 and (lens.place(uv) - place).length() < 0.01
+}
+
 test "an ending's outline has corners, and a fork's doesn't" {
   (fate, alpha) = each((stripes.Fate.ends, F32(1)), (stripes.Fate.splits, F32(0)))
   badge = outline(Mark { fate, column: 0.0, y: 0.0, step: 0 }, vec2(0, 0), 20, 1, 1)

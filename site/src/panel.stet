@@ -46,7 +46,7 @@ view ScaleBar(microns_per_pixel: F64) {
 }
 
 fn hint() -> Str {
-  if survey.is_on { return "Drag on the map to go back along the strip." }
+  if survey.is_on { return "To move, drag on the map or use Shift and an arrow." }
   if controls.is_paused { return "Paused." }
   if controls.is_student_working { return "A student is at work. Press and drag to take over." }
   if controls.grip is some(:keys(_)) { return "Shift and an arrow moves the hand. Escape lets go." }

@@ -52,6 +52,38 @@ test "the casting stands still while measuring, and then goes on unless Pause is
   expect counts_of(tab) != before
 }
 
+test "a minute of moving the view and laying lines changes nothing, and the student stays away" {
+  set_time_limit(960s)
+  tab = open_page()
+  tab.click("Measure")
+  before = counts_of(tab)
+  at_front = columns_back(tab)
+  for key in ["home", "shift+right", "up", "shift+down", "pagedown", "down"] {
+    tab.press(key)
+    tab.press("t")
+    hold_pointer(tab, 420.0, 100.0)
+    tab.point_at(css("canvas"), 780.0, 300.0)
+    pass_unseen(tab, 10s)
+    tab.pointer_up()
+  }
+
+  expect counts_of(tab) == before and tab.is_visible("Reading 6") and columns_back(tab) != at_front
+  for _ in 0..2 { tab.click("Measure") }
+  pass_unseen(tab, 0ms)
+  expect columns_back(tab) == at_front
+
+  tab.click("Measure")
+  pass_unseen(tab, 30s)
+  expect counts_of(tab).1 != before.1 and not is_pressed(tab, "Let the student work")
+}
+
+test "How it works explains the experiment" {
+  tab = open_tab("/")
+  tab.press("?")
+  expect tab.has_text(css(".about"), "A slanting line crosses fewer edges, so it reads too wide")
+  expect tab.has_text(css(".about"), "Lay a test line at the view's middle")
+}
+
 test "no hold from before measuring, or from during it, bends the front afterward" {
   set_time_limit(480s)
   tab = open_page()
@@ -108,6 +140,14 @@ test "the keys and the mouse move the view along and across, until measuring end
   tab.press("r")
   for key in ["end", "pageup", "home", "shift+left", "pagedown", "shift+left"] { tab.press(key) }
   expect_view(tab, cast, 720.5, 256.0, 1.0)
+
+  // A wheel that turns sideways moves the view, and doesn't zoom.
+  for pixels in [-300.0, 300.0] {
+    was = columns_back(tab)
+    tab.scroll_by(css("canvas"), pixels, 0.0)
+    pass_unseen(tab, 0ms)
+    expect columns_back(tab).is_near(was - pixels, 1.1)
+  }
 
   for _ in 0..2 { tab.press("up") }
   pass_unseen(tab, 2s)
