@@ -196,12 +196,10 @@ proof fn patch_is_same(at: Point, one: Strip, other: Strip) {
   claim identical(patch_at(one, at), patch_at(other, at))
 
   ((older, newer), (near, far)) = (at.columns(), at.lanes())
-  prove older * 1000 + 500 <= at.along < older * 1000 + 1500
-  prove newer * 1000 - 500 < at.along <= newer * 1000 + 500
-  prove (near * 1000 + 500 - at.across.clamp(0, 512_000)).abs() < 1000
-  prove (far * 1000 + 500 - at.across.clamp(0, 512_000)).abs() < 1000
   cell_is_same(at, near, older, one, other)
   cell_is_same(at, near, newer, one, other)
+
+  // The prover finds the far lane's two cells by itself, but the argument needs all four.
   cell_is_same(at, far, older, one, other)
   cell_is_same(at, far, newer, one, other)
 }
@@ -211,12 +209,9 @@ pub proof fn reads_same_later(line: Line, earlier: Strip, later: Strip) {
   require not line.is_forgotten(later.oldest_whole_column())
   claim identical(measure(later, line), measure(earlier, line))
 
-  prove every at in line.points() { patch_at(earlier, at) is not none }
   prove every at in line.points() { identical(patch_at(later, at), patch_at(earlier, at)) } by {
     patch_is_kept(at, earlier, later)
   }
-
-  prove identical(patches_under(later, line), patches_under(earlier, line))
 }
 
 proof fn patch_is_kept(at: Point, earlier: Strip, later: Strip) {
@@ -225,11 +220,6 @@ proof fn patch_is_kept(at: Point, earlier: Strip, later: Strip) {
   claim identical(patch_at(later, at), patch_at(earlier, at))
 
   ((older, newer), (near, far)) = (at.columns(), at.lanes())
-  prove older <= newer
-  prove later.oldest(near) <= later.oldest_whole_column()
-  prove later.oldest(far) <= later.oldest_whole_column()
-  prove earlier.at(near, newer) is not none and earlier.at(far, newer) is not none
-  prove newer < earlier.lengths[near] and newer < earlier.lengths[far]
   cell_is_kept(near, older, earlier, later)
   cell_is_kept(near, newer, earlier, later)
   cell_is_kept(far, older, earlier, later)
