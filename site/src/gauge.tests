@@ -38,6 +38,12 @@ test "a line at right angles reads the true spacing, and a slanting one reads to
   expect summary(reading_of(record, Line.wall_to_wall(7.9))) == "51.2 102 1.00"
 }
 
+test "the longest line, from corner to corner of a full strip, crosses every edge" {
+  set_time_limit(120s)
+  record = strip_of(strip.kept_columns, (_, y) => strip.cell(inset_at(y), 0.5))
+  expect summary(reading_of(record, line_of((0.5, 512.0), (8191.5, 0.0)))) == "820.7 102 16.09"
+}
+
 test "a line that crosses fewer than four edges is refused" {
   record = straight_stripes()
   expect measure(record, line_of((10.0, 2.5), (10.0, 17.5))) == :too_few_edges(3)

@@ -100,11 +100,8 @@ pub var book = Notebook()
 live oldest_column = @seen?.oldest else 0
 
 // The numbers of the readings whose strip has been forgotten.
-pub live forgotten = @book.entries.filter_map(entry => if entry.line.is_forgotten(@oldest_column) {
-  entry.number
-} else {
-  none
-})
+pub live forgotten =
+  @book.entries.filter(entry => entry.line.is_forgotten(@oldest_column)).map(entry => entry.number)
 
 // The number of the reading that was last taken or chosen.
 pub var chosen: Int? = none
