@@ -15,7 +15,7 @@ pub fn accounts_of(books: Melt) -> List<Account> {
     account("In the liquid", books.in_liquid()),
     account("In silver stripes", books.in_solid(:silver)),
     account("In copper stripes", books.in_solid(:copper)),
-    account("Poured in all", Amounts { silver: books.pairs_poured, copper: books.pairs_poured }),
+    account("Poured in all", books.poured),
   ]
 }
 

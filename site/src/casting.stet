@@ -1,7 +1,7 @@
 // The whole of the world's state, and the step that moves it on. Nothing here draws.
 import ./front { Front, Hand, stretch }
 import ./growth
-import ./melt { Melt, Stirring }
+import ./melt { Melt, Mix, Stirring, even_mix }
 import ./mold { Lane, from_ticks, lanes, ticks_per_lane }
 import ./strip { Strip }
 import ./stripes { Fate, Stripe, Stripes, fate_in_turn, settled_from }
@@ -69,14 +69,17 @@ pub fn Casting.new(seed: u32) -> Casting {
 // How many columns behind the furnace the strip begins, or what's remembered of it.
 pub fn Casting.length(self) -> F64 { @front.furnace - F64(@strip.oldest_whole_column()) }
 
-// The page takes 60 steps a second.
-pub fn Casting.step(edit self, pull: F64, hand: Hand?) {
+// The page takes 60 steps a second. The mix only says what's poured, so the stripes have to learn
+// of it from the liquid.
+pub fn Casting.step(edit self, pull: F64, hand: Hand?, mix: Mix = even_mix) {
+  claim @melt.has_poured(old @melt, mix)
+
   @steps += 1
   @front.step(pull, hand)
   growth.grow(edit @stripes, @melt, @front)
   @settle()
   row = tips.all(@stripes.all)
-  uptake.freeze(edit @melt, row, @front)
+  uptake.freeze(edit @melt, row, @front, mix)
   for tip in row { @lay_cells(tip) }
   start = F64(@strip.oldest_whole_column())
   @marks.retain(mark => mark.column >= start)

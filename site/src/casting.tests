@@ -2,8 +2,8 @@ import ./front { fastest_pull, slowest_pull, usual_pull }
 import ./mold { Solid }
 import ./student
 
-fn run(edit casting: Casting, steps: Int, pull: F64, hand: Hand? = none) {
-  for _ in 0..steps { casting.step(pull, hand) }
+fn run(edit casting: Casting, steps: Int, pull: F64, hand: Hand? = none, mix: Mix = even_mix) {
+  for _ in 0..steps { casting.step(pull, hand, mix) }
 }
 
 test "a steady pull leaves no forks or endings" {
@@ -168,7 +168,7 @@ test "the hardest pull leaves every stripe some width, so two of one solid never
   }
 }
 
-data Move { pull: u8, y: u8, lead: i8, is_held: Bool }
+data Move { pull: u8, y: u8, lead: i8, is_held: Bool, mix: Mix }
 type Moves = List<Move> where it.size <= 6
 
 test "however it's handled, the front keeps a sane number of stripes" (seed: u32, moves: Moves) {
@@ -176,7 +176,7 @@ test "however it's handled, the front keeps a sane number of stripes" (seed: u32
   var casting = Casting(seed)
   for move in moves {
     hand = Hand { y: F64(move.y) * 2.0, lead: F64(move.lead) * 2.0 }
-    run(edit casting, 60, F64(move.pull) / 150.0, if move.is_held { hand } else { none })
+    run(edit casting, 60, F64(move.pull) / 150.0, if move.is_held { hand } else { none }, move.mix)
     expect 20 < casting.stripes.all.size < 260
     expect casting.stripes.all.all(stripe => 0.0 <= stripe.hunger <= 3.5)
   }
@@ -190,4 +190,53 @@ test "any steady pull settles into stripes that neither fork nor end" {
   settled = casting.marks.size
   while casting.front.furnace < 1100.0 { casting.step(pull, none) }
   expect casting.marks.size == settled
+}
+
+// ## The mix
+
+// A hash of every cell, liquid or frozen.
+fn fingerprint(casting: Casting) -> u64 {
+  var hash: u64 = 0
+  for cell in casting.melt.cells { hash = hash *% 31 +% u64(cell) }
+  for lane in 0..lanes {
+    for column in 0..casting.strip.lengths[lane] {
+      hash = hash *% 31 +% u64(casting.strip.at(lane, column) else panic("it's remembered"))
+    }
+  }
+
+  hash
+}
+
+// These numbers were recorded from the program as it was before it had a mix.
+test "left at 50%, the casting is exactly what it always was" {
+  casting = student.head_start(7, 1500.0)
+  expect (casting.steps, casting.forks, casting.endings) == (1932, 125, 135)
+  expect casting.melt.poured == melt.Amounts { silver: 3_082_802_094, copper: 3_082_802_094 }
+  expect fingerprint(casting) == 12_432_087_148_652_534_225
+}
+
+// The percentage of a frozen column that's drawn as copper.
+fn copper_across(casting: Casting, column: Int) -> F64 {
+  var copper = 0.0
+  for lane in 0..lanes {
+    frozen = casting.strip.at(lane, column) else panic("it's liquid")
+    copper += (0.5 + strip.inset_of(frozen)).clamp(0.0, 1.0)
+  }
+
+  100.0 * copper / mold.width
+}
+
+fn newest_column(casting: Casting) -> Int {
+  (casting.strip.lengths.min() else panic("it has lanes")) - 1
+}
+
+// Toward either end of the slider the stripes go on forking, so their widths waver.
+test "within 30 s at the usual pull, the strip follows the lever rule at every mix" {
+  set_time_limit(240s)
+  mix = each(melt.poorest_mix..=melt.richest_mix)
+  var casting = Casting(u32(mix))
+  run(edit casting, 1800, usual_pull, mix: mix)
+  lever = (F64(mix) - 12.5) / 0.75
+  slack = if 44 <= mix <= 55 { 0.2 } else { 2.5 }
+  expect copper_across(casting, newest_column(casting)).is_near(lever, slack)
 }

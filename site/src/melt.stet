@@ -14,8 +14,16 @@ pub const cell_atoms = 32_768
 pub type Depth = Int where 0 <= it < depth
 pub type Atoms = Int where 0 <= it <= cell_atoms
 
-// Fresh melt has one atom of silver for each of copper, so the liquid is frozen in pairs of atoms.
+// The liquid is frozen in pairs of atoms, so an even mix can replace them with one of each.
 pub type Pairs = Int where 0 <= it <= cell_atoms / 2
+
+// How many of each hundred atoms of fresh melt are copper.
+pub type Mix = Int where poorest_mix <= it <= richest_mix
+pub const poorest_mix = 40
+pub const even_mix = 50
+pub const richest_mix = 60
+
+type Hundredths = Int where 0 <= it < 100
 
 // How far two cells go toward the same mixture, in 256ths of their difference.
 pub type Stirring = Int where 0 <= it <= 128
@@ -27,11 +35,13 @@ pub type Melt {
   pub readonly cells: List<Atoms>,
   pub readonly in_silver_solid: Amounts = Amounts {},
   pub readonly in_copper_solid: Amounts = Amounts {},
-  pub readonly pairs_poured: Int,
+  pub readonly poured: Amounts,
+  // Only whole atoms are poured, so this much of an atom of copper waits for the next pour.
+  copper_owed: Hundredths = 0,
 } where cells.size == lanes * depth
   // Every atom that has been poured is in the liquid, or in one of the two solids.
-  claim @cells.sum() + @in_silver_solid.copper + @in_copper_solid.copper == @pairs_poured
-  claim @cells.sum(silver_of) + @in_silver_solid.silver + @in_copper_solid.silver == @pairs_poured
+  claim @cells.sum() + @in_silver_solid.copper + @in_copper_solid.copper == @poured.copper
+  claim @cells.sum(silver_of) + @in_silver_solid.silver + @in_copper_solid.silver == @poured.silver
 
   // No solid ever gives an atom back, so the books can't be balanced by a debt.
   claim every method { @continues(old self) }
@@ -45,18 +55,26 @@ spec fn keeps(was: Amounts, now: Amounts) -> Bool {
   now.silver >= was.silver and now.copper >= was.copper
 }
 
+// Of all the atoms that have been poured since, `mix` in each hundred were copper. That's exact, but
+// for the part of an atom that's owed.
+pub spec fn Melt.has_poured(self, was: Melt, mix: Mix) -> Bool {
+  (silver, copper) = (@poured.silver - was.poured.silver, @poured.copper - was.poured.copper)
+  100 * copper + @copper_owed - was.copper_owed == mix * (silver + copper)
+}
+
 fn silver_of(cell: Atoms) -> Int { cell_atoms - cell }
 
 pub fn Melt.new() -> Melt {
+  half = lanes * depth * cell_atoms / 2
   Melt {
     cells: List.filled(lanes * depth, cell_atoms / 2),
-    pairs_poured: lanes * depth * cell_atoms / 2,
+    poured: Amounts { silver: half, copper: half },
   }
 }
 
 pub fn Melt.in_liquid(self) -> Amounts {
-  claim result.silver + @in_silver_solid.silver + @in_copper_solid.silver == @pairs_poured
-  claim result.copper + @in_silver_solid.copper + @in_copper_solid.copper == @pairs_poured
+  claim result.silver + @in_silver_solid.silver + @in_copper_solid.silver == @poured.silver
+  claim result.copper + @in_silver_solid.copper + @in_copper_solid.copper == @poured.copper
 
   Amounts { silver: @cells.sum(silver_of), copper: @cells.sum() }
 }
@@ -69,7 +87,7 @@ pub spec fn Melt.atoms_in(self, solid: Solid) -> Int {
   @in_solid(solid).silver + @in_solid(solid).copper
 }
 
-// How much richer in copper a cell is than fresh melt, from -0.5 to 0.5.
+// How much richer in copper a cell is than an even mix, from -0.5 to 0.5.
 pub fn Melt.excess_copper(self, lane: Lane, ahead: Depth) -> F64 {
   F64(@cells[lane * depth + ahead]) / F64(cell_atoms) - 0.5
 }
@@ -77,16 +95,20 @@ pub fn Melt.excess_copper(self, lane: Lane, ahead: Depth) -> F64 {
 // ## Freezing
 
 // Freezes a sliver of a lane's first cell. The solid takes seven atoms of its own ingredient for
-// each of the other, as far as the cell has them, and what it rejects stays in the liquid.
-pub fn Melt.freeze(edit self, lane: Lane, solid: Solid, pairs: Pairs) {
+// each of the other, as far as the cell has them, and what it rejects stays in the liquid. As
+// many atoms of fresh melt are poured in at the lane's far end.
+pub fn Melt.freeze(edit self, lane: Lane, solid: Solid, pairs: Pairs, mix: Mix) {
   claim @atoms_in(solid) == old @atoms_in(solid) + 2 * pairs
   claim @in_solid(solid.other()) == old @in_solid(solid.other())
-  claim @pairs_poured == old @pairs_poured + pairs
+  claim @poured.silver + @poured.copper == old @poured.silver + old @poured.copper + 2 * pairs
+  claim @has_poured(old self, mix)
   claim every cell in 0..@cells.size { cell / depth == lane or @cells[cell] == (old @cells)[cell] }
 
   atoms = 2 * pairs
   first = lane * depth
-  var arriving = pairs
+  due = atoms * mix + @copper_owed
+  fresh_copper = due / 100
+  var arriving = fresh_copper
   for cell in reverse (first + 1)..(first + depth) {
     leaving = copper_drawn(@cells[cell], atoms, @cells[cell] * atoms / cell_atoms)
     @cells[cell] += arriving - leaving
@@ -96,7 +118,8 @@ pub fn Melt.freeze(edit self, lane: Lane, solid: Solid, pairs: Pairs) {
   wanted = if solid == :copper { atoms - atoms / 8 } else { atoms / 8 }
   copper = copper_drawn(@cells[first], atoms, wanted)
   @cells[first] += arriving - copper
-  @pairs_poured += pairs
+  @poured.add(atoms - fresh_copper, fresh_copper)
+  @copper_owed = due % 100
   match solid {
     :silver => @in_silver_solid.add(atoms - copper, copper)
     :copper => @in_copper_solid.add(atoms - copper, copper)

@@ -63,7 +63,7 @@ pub fn Tip.inset_at(self, tick: Int) -> F64 {
 
 // ## Hunger
 
-// How much less of a solid's own ingredient the liquid has at this tick than fresh melt has.
+// How much less of a solid's own ingredient the liquid has at this tick than an even mix has.
 fn shortage(melt: Melt, solid: Solid, tick: Int) -> F64 {
   excess_copper = between_lanes(tick, lane => melt.excess_copper(lane, 0))
   if solid == :silver { excess_copper } else { -excess_copper }

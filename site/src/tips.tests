@@ -1,4 +1,5 @@
 import ./front { Hand }
+import ./melt { even_mix }
 
 fn tip_over(solid: Solid, from: Lane, to: Lane, hunger: F64 = 1.0) -> Tip {
   stripe = Stripe { solid, width: (to - from) * ticks_per_lane, hunger, vigor: 1.0 }
@@ -14,7 +15,7 @@ fn moving_front(hand: Hand? = none) -> Front {
 // A melt that has been left rich in copper around one lane.
 fn short_of_silver(around: Lane) -> Melt {
   var liquid = Melt()
-  for lane in (around - 1)..=around { liquid.freeze(lane, :silver, 8000) }
+  for lane in (around - 1)..=around { liquid.freeze(lane, :silver, 8000, even_mix) }
   liquid
 }
 

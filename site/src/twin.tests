@@ -153,13 +153,13 @@ fn catch_up(tab: BrowserTab, edit twin: Casting, step: fn(edit Casting)) {
   wait(140ms)
   silver = ledger_column(tab, 2)
   tab.click("Close")
-  while twin.melt.pairs_poured < silver[3] { step(edit twin) }
+  while twin.melt.poured.silver < silver[3] { step(edit twin) }
   books = twin.melt
   expect silver == [
     books.in_liquid().silver,
     books.in_silver_solid.silver,
     books.in_copper_solid.silver,
-    books.pairs_poured,
+    books.poured.silver,
   ]
 }
 

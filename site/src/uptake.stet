@@ -1,15 +1,16 @@
 // How the stripes take up the liquid that the front has advanced over.
 import ./front { Front }
-import ./melt { Melt, Pairs }
+import ./melt { Melt, Mix, Pairs }
 import ./mold { Solid, from_ticks, lanes, span, ticks_per_lane }
 import ./tips { Tip }
 
-pub fn freeze(edit liquid: Melt, row: [Tip], shape: Front) {
+pub fn freeze(edit liquid: Melt, row: [Tip], shape: Front, mix: Mix) {
   proved require every tip in row { tip.top < tip.top + tip.stripe.width <= span }
   claim has_frozen(old liquid, liquid, row, shape)
   claim liquid.continues(old liquid)
+  claim liquid.has_poured(old liquid, mix)
 
-  for tip in row { take_up_liquid(edit liquid, tip, shape) }
+  for tip in row { take_up_liquid(edit liquid, tip, shape, mix) }
 }
 
 // Each solid has gained the atoms that its own stripes advanced over, and no others.
@@ -35,19 +36,20 @@ spec fn atoms_under(tip: Tip, end: Int, shape: Front) -> Int {
 }
 
 // A tip freezes its own share of each lane that it covers.
-fn take_up_liquid(edit liquid: Melt, tip: Tip, shape: Front) {
+fn take_up_liquid(edit liquid: Melt, tip: Tip, shape: Front, mix: Mix) {
   proved require tip.top < tip.top + tip.stripe.width <= span
   spec solid = tip.stripe.solid
   claim liquid.atoms_in(solid) == old liquid.atoms_in(solid) + atoms_under(tip, lanes, shape)
   claim liquid.atoms_in(solid.other()) == old liquid.atoms_in(solid.other())
   claim liquid.continues(old liquid)
+  claim liquid.has_poured(old liquid, mix)
 
   (first, end) = (tip.top / ticks_per_lane, tip.bottom().ceil_div(ticks_per_lane))
   for lane in first..end {
     invariant liquid.atoms_in(solid) == old liquid.atoms_in(solid) + atoms_under(tip, lane, shape)
 
     covered = min(tip.bottom(), (lane + 1) * ticks_per_lane) - max(tip.top, lane * ticks_per_lane)
-    liquid.freeze(lane, tip.stripe.solid, pairs_in(from_ticks(covered) * shape.advance[lane]))
+    liquid.freeze(lane, tip.stripe.solid, pairs_in(from_ticks(covered) * shape.advance[lane]), mix)
   }
 
   prove every beyond in end..(lanes + 1) {
