@@ -27,7 +27,10 @@ main { position: fixed; inset: 14px; display: grid; grid-template: auto minmax(0
 .endings::before { color: #ff45ad; }
 .tints { display: flex; align-items: center; gap: 8px; margin: 6px 0 0; font-size: 0.82rem; }
 .tints span { flex: 1; height: 6px; border-radius: 3px; background: linear-gradient(90deg, #a85fe8, #4496ef, #44e0c6, #f6e05f, #fb655f); }
-.scale { display: flex; align-items: center; gap: 8px; margin: 4px 0 0; font-size: 0.82rem; }
+.measures { display: flex; flex-wrap: wrap; justify-content: space-between; column-gap: 8px; margin-top: 4px; font-size: 0.82rem; }
+.measures p { margin: 0; }
+.share { font-variant-numeric: tabular-nums; }
+.scale { display: flex; align-items: center; gap: 8px; }
 .scale span { flex: none; box-sizing: border-box; height: 7px; border: solid; border-width: 0 1px 3px; }
 
 .measuring canvas { cursor: crosshair; }

@@ -240,3 +240,34 @@ test "within 30 s at the usual pull, the strip follows the lever rule at every m
   slack = if 44 <= mix <= 55 { 0.2 } else { 2.5 }
   expect copper_across(casting, newest_column(casting)).is_near(lever, slack)
 }
+
+test "the copper share follows the mix there and back, whatever the student left behind" {
+  set_time_limit(240s)
+  var casting = student.head_start(each(u32(1), 2, 3, 4), 800.0)
+  for (mix, seconds, least, most) in [
+    (50, 60, 50, 50),
+    (55, 30, 57, 57),
+    (45, 30, 43, 43),
+    (60, 30, 61, 66),
+    (40, 30, 34, 39),
+    (50, 60, 50, 50),
+  ] {
+    run(edit casting, 60 * seconds, usual_pull, mix: mix)
+    expect least <= casting.stripes.copper_share() <= most
+  }
+
+  settled = casting.forks + casting.endings
+  run(edit casting, 1800, usual_pull)
+  expect casting.forks + casting.endings == settled
+}
+
+// The lever rule would give 63%.
+test "the copper share is the stripes' own, while they lag and when a fast pull falls short" {
+  var casting = Casting(1)
+  run(edit casting, 10, fastest_pull, mix: 60)
+  expect casting.stripes.copper_share() == 50
+
+  run(edit casting, 3600, fastest_pull, mix: 60)
+  share = casting.stripes.copper_share()
+  expect 55 < share < 61 and copper_across(casting, newest_column(casting)).is_near(F64(share), 0.7)
+}

@@ -11,10 +11,17 @@ import ./solid { Look }
 import ./survey
 import ./units
 
-pub data Tally { stripes: Int = 0, forks: Int = 0, endings: Int = 0 }
+pub data Tally { stripes: Int = 0, forks: Int = 0, endings: Int = 0, copper_share: Int = 0 }
 
 pub fn Tally.of(cast: Casting) -> Tally {
-  Tally { stripes: cast.stripes.all.size, forks: cast.forks, endings: cast.endings }
+  claim result.copper_share == cast.stripes.copper_share()
+
+  Tally {
+    stripes: cast.stripes.all.size,
+    forks: cast.forks,
+    endings: cast.endings,
+    copper_share: cast.stripes.copper_share(),
+  }
 }
 
 pub view Caption(tally: Tally) {
@@ -28,7 +35,10 @@ pub view Caption(tally: Tally) {
     </ul>
     if controls.look == :tint { <p class="tints">"Slow" <span></span> "Fast"</p> }
     if survey.seen is some(seen) {
-      <ScaleBar microns_per_pixel={units.microns(F64(seen.lens.pixel))}/>
+      <div class="measures">
+        <ScaleBar microns_per_pixel={units.microns(F64(seen.lens.pixel))}/>
+        <p class="share">"Copper share {tally.copper_share}%"</p>
+      </div>
       if survey.is_on { <Locator seen={seen}/> }
     }
   </header>

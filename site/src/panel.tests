@@ -30,3 +30,10 @@ test "the scale bar is true in any window, on any screen and at any zoom" {
   twin.pass_unseen(tab, 2s)
   expect_scale(tab, "10 µm", 140.625 * F64(Camera(1280, 720).zoom_to_fit(F32(cast.length()))))
 }
+
+test "the caption gives the copper share of the stripes at the front" {
+  set_time_limit(480s)
+  tab = open_page()
+  cast = twin.pause_student(tab)
+  expect tab.texts(css(".share")) == ["Copper share {cast.stripes.copper_share()}%"]
+}

@@ -57,6 +57,16 @@ pub spec fn top_of(row: [Stripe], index: Int) -> Int {
   row[..index].sum(width_of)
 }
 
+// How much of the mold's width the copper stripes have, to the nearest whole percent.
+pub fn Stripes.copper_share(self) -> Int {
+  spec ticks = @all.filter(stripe => stripe.solid == :copper).sum(stripe => stripe.width)
+  claim (result * span - 100 * ticks).abs() <= span / 2
+  claim 0 <= result <= 100
+
+  copper = @all.sum(stripe => if stripe.solid == :copper { stripe.width } else { 0 })
+  (100 * copper + span / 2) / span
+}
+
 const first_stripe_count = 80
 
 pub fn Stripes.new(seed: u32) -> Stripes {

@@ -54,3 +54,16 @@ test "a stripe can be squeezed out against either wall" {
   expect stripes.all.size == 79
   expect stripes.all[0].solid == if index == 0 { Solid.copper } else { :silver }
 }
+
+test "the copper share is the copper stripes' part of the width, to the nearest percent" {
+  var row = Stripes(1)
+  expect row.copper_share() == 50
+
+  // The first stripe is silver, and the second is copper.
+  row.move_edge(0, -span * 49 / 10_000)
+  expect row.copper_share() == 50
+  row.move_edge(0, -span * 2 / 10_000)
+  expect row.copper_share() == 51
+  row.move_edge(0, span * 102 / 10_000)
+  expect row.copper_share() == 49
+}
