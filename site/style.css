@@ -56,8 +56,11 @@ main { position: fixed; inset: 14px; display: grid; grid-template: auto minmax(0
 .measure[aria-pressed="true"] { color: var(--primary-foreground); background: var(--primary); }
 .zoom > * { position: static; }
 .zoom button { background: none; border-color: transparent; box-shadow: none; }
-.speed { display: flex; align-items: center; gap: 8px; font-size: 0.82rem; }
-.speed input { width: 9rem; }
+
+/* One slider is above the other, so the toolbar needs no more rows than it would with one. */
+.sliders label { display: flex; align-items: center; gap: 8px; font-size: 0.82rem; }
+.sliders input { width: 9rem; height: 24px; margin: 0 0 0 auto; }
+.sliders .number { width: 2.3em; }
 
 .notes { display: flex; flex-direction: column; gap: 6px; width: min(22rem, 50vw - 30px); max-height: 100%; padding: 8px 10px; font-size: 0.82rem; }
 .notes p { margin: 0; }
@@ -108,7 +111,7 @@ main { position: fixed; inset: 14px; display: grid; grid-template: auto minmax(0
 }
 
 @media (max-width: 880px) {
-  .speed input { width: 7rem; }
+  .sliders input { width: 7rem; }
   .measure span { position: absolute; clip-path: inset(50%); }
 }
 

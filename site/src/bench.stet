@@ -58,7 +58,7 @@ pub fn Bench.step(edit self, canvas: HTMLCanvasElement, is_measuring: Bool) {
     @hand = persons_hand(@camera(canvas))
   }
 
-  if not (controls.is_paused or is_measuring) { @cast.step(controls.pull, @hand) }
+  if not (controls.is_paused or is_measuring) { @cast.step(controls.pull, @hand, controls.mix) }
   controls.limit_zoom(@camera(canvas).zoom_to_fit(F32(@cast.length())))
   @follow_hand()
 }

@@ -3,6 +3,7 @@ import shading { Vec2, vec2 }
 import extra/gestures
 import ./camera { Drag }
 import ./front { Hand, fastest_pull, longest_lead, slowest_pull }
+import ./melt { Mix }
 import ./mold
 import ./solid { Look }
 import ./survey
@@ -15,6 +16,7 @@ pub type Grip = pointer(Drag) | keys(Hand)
 
 pub var grip: Grip? = none
 pub var pull = front.usual_pull
+pub var mix: Mix = melt.even_mix
 pub var zoom: F32 = 1
 pub var farthest_zoom: F32 = 1
 pub var is_paused = false
@@ -59,6 +61,9 @@ pub fn toggle_marks() { @shows_marks = not @shows_marks }
 pub fn toggle_about() { @shows_about = not @shows_about }
 
 pub fn choose_look(chosen: Look) { @look = chosen }
+
+// The student has no say in the mix, so this neither disturbs her nor calls her back.
+pub fn choose_mix(chosen: Mix) { @mix = chosen }
 
 // ## The pointer
 

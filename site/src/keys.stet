@@ -54,6 +54,14 @@ pub const measuring_commands: List<Command<Shortcut>> = [
   Command { id: :newest, label: "Go to the front", keys: "end" },
 ]
 
+// The browser moves a slider that has the focus with these keys, unless a shortcut takes them.
+const slider_keys: List<Text> =
+  ["ArrowLeft", "ArrowRight", "ArrowUp", "ArrowDown", "PageUp", "PageDown", "Home", "End"]
+
+pub fn keep_for_slider(event: KeyEvent) {
+  if slider_keys.has(event.key) and not event.shift { event.stop_propagation() }
+}
+
 var listener = Listener()
 
 pub fn press(event: KeyEvent) {

@@ -295,3 +295,27 @@ test "on a phone, the table and the plot fit, and leave the front and the view's
   expect tab.count(css(".plot circle")) == 12 and tab.count(css("line.fit")) == 0
   expect tab.is_visible("A slope needs one speed at least 1.5 times another.")
 }
+
+test "on a phone with three readings, both sliders and the share are in sight, and a tap lays a line" {
+  set_time_limit(480s)
+  tab = open_phone()
+  tab.tap("Measure")
+  for _ in 0..3 { tab.press("t") }
+  expect rows_of(tab).size == 3
+
+  window = BoundingBox { x: 0.0, y: 0.0, width: 390.0, height: 800.0 }
+  [caption, notes, tools] = tab.bounding_boxes(css(".glass")) else panic("there are three panels")
+  expect [caption, notes, tools].all(panel => is_inside(panel, window))
+  expect not notes.overlaps(caption) and not notes.overlaps(tools)
+  expect is_inside(tab.bounding_box(css(".share")), caption)
+  for slider in [".speed", ".mix"] { expect is_inside(tab.bounding_box(css(slider)), tools) }
+
+  tab.finger_down(css("canvas"), 195.0, (caption.y + caption.height + notes.y) / 2.0)
+  tab.finger_up()
+  expect status(tab).starts_with("Reading 4: ")
+}
+
+fn is_inside(inner: BoundingBox, outer: BoundingBox) -> Bool {
+  outer.x <= inner.x < inner.x + inner.width <= outer.x + outer.width
+    and outer.y <= inner.y < inner.y + inner.height <= outer.y + outer.height
+}

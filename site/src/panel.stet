@@ -6,7 +6,9 @@ import ./casting { Casting }
 import ./controls
 import ./front
 import ./keepsake
+import ./keys
 import ./locator { Locator }
+import ./melt
 import ./solid { Look }
 import ./survey
 import ./units
@@ -71,18 +73,7 @@ pub view Toolbar() {
       is_on={controls.is_paused}
       on.toggle={controls.toggle_pause()}
     />
-    <label class="speed">
-      "Speed"
-      <input
-        type="range"
-        aria-label="Speed"
-        min="0"
-        max="100"
-        value={controls.slider}
-        on.input={controls.slide_to(value)}
-      />
-      <span class="number">"{(controls.pull / front.usual_pull).to_fixed(1)}×"</span>
-    </label>
+    <Sliders/>
     <Toggle
       label="Let the student work"
       icon={icons.graduation_cap}
@@ -135,6 +126,37 @@ pub view Toolbar() {
       is_on={controls.shows_about}
       on.toggle={controls.toggle_about()}
     />
+  </div>
+}
+
+view Sliders() {
+  <div class="sliders">
+    <label class="speed">
+      "Speed"
+      <input
+        type="range"
+        aria-label="Speed"
+        min="0"
+        max="100"
+        value={controls.slider}
+        on.input={controls.slide_to(value)}
+      />
+      <span class="number">"{(controls.pull / front.usual_pull).to_fixed(1)}×"</span>
+    </label>
+    <label class="mix">
+      "Mix"
+      <input
+        type="range"
+        aria-label="Mix"
+        aria-valuetext="{controls.mix}% copper"
+        min={melt.poorest_mix}
+        max={melt.richest_mix}
+        value={controls.mix}
+        on.input={controls.choose_mix(value)}
+        on.keydown={keys.keep_for_slider(event)}
+      />
+      <span class="number">"{controls.mix}%"</span>
+    </label>
   </div>
 }
 

@@ -5,6 +5,7 @@ import test_tabs { BrowserTab, TestColor, css, open_blank_tab, wait }
 import ./camera { Camera }
 import ./casting { Casting }
 import ./front { Hand, fastest_pull, slowest_pull }
+import ./melt { Mix }
 import ./seeds { Seeds }
 import ./strip
 import ./student
@@ -116,7 +117,8 @@ pub fn work_by_hand(
 
   pull = slowest_pull * (fastest_pull / slowest_pull).pow(F64(speed) / 100.0)
   hand = pointer.map(((x, y)) => hand_at(x, y))
-  catch_up(tab, edit twin, (edit cast) => cast.step(pull, hand))
+  mix = mix_of(tab)
+  catch_up(tab, edit twin, (edit cast) => cast.step(pull, hand, mix))
   pass_time(tab, 0ms)
 }
 
@@ -124,7 +126,12 @@ pub fn work_by_hand(
 pub fn work_as_set(tab: BrowserTab, edit twin: Casting, time: Duration, pull: F64, hand: Hand?) {
   resume(tab, time)
   tab.press("p")
-  catch_up(tab, edit twin, (edit cast) => cast.step(pull, hand))
+  mix = mix_of(tab)
+  catch_up(tab, edit twin, (edit cast) => cast.step(pull, hand, mix))
+}
+
+fn mix_of(tab: BrowserTab) -> Mix {
+  Mix.of(tab.value("Mix").to_int() else panic("it isn't a number")) else panic("it's out of range")
 }
 
 // The twin needs the page's very own rounding, so this asks the camera.

@@ -1,0 +1,125 @@
+import test_tabs { BrowserTab, css, open_blank_tab, open_tab, wait }
+import ./front
+import ./seeds { Seeds }
+import ./twin { KnownSeed, open_page, pass_time, pass_unseen }
+
+with test_tabs, Seeds = KnownSeed {}
+
+fn expect_mix(tab: BrowserTab, percent: Int) {
+  expect tab.value("Mix") == "{percent}" and tab.texts(css(".mix .number")) == ["{percent}%"]
+}
+
+fn is_at_work(tab: BrowserTab) -> Bool {
+  tab.attribute("Let the student work", "aria-pressed") == "true"
+}
+
+test "the student works on through a change of mix, which outlasts the GPU but not a reload" {
+  set_time_limit(960s)
+  tab = open_page()
+  expect_mix(tab, 50)
+  tab.type("Mix", "58")
+  always(() => is_at_work(tab), () => pass_unseen(tab, 60s))
+  expect_mix(tab, 58)
+
+  tab.lose_gpu(missing_for: 1s)
+  pass_time(tab, 3s)
+  expect_mix(tab, 58)
+  expect ["59", "60", "61", "62", "63"].any(share => tab.is_visible("Copper share {share}%"))
+
+  tab.reload()
+  expect_mix(tab, 50)
+}
+
+test "moving Mix doesn't call the student back, or keep her waiting any longer" {
+  tab = open_tab("/")
+  tab.press("left")
+  wait(19s)
+  tab.type("Mix", "45")
+  expect not is_at_work(tab)
+  wait(2s)
+  expect is_at_work(tab)
+
+  tab.press("s")
+  tab.type("Mix", "55")
+  wait(30s)
+  expect not is_at_work(tab)
+}
+
+// The speed, the zoom and the place of the view, which the same keys set when Mix hasn't the focus.
+fn other_settings(tab: BrowserTab) -> List<Text> {
+  pass_unseen(tab, 1s)
+  tab.texts(css(".speed .number, .scale, .whereabouts span"))
+}
+
+test "the keys alone move Mix as far as its ends, and move nothing else" {
+  set_time_limit(480s)
+  tab = open_page()
+  tab.press("s")
+  for _ in 0..3 { tab.press("tab") }
+  expect tab.is_focused("Mix")
+  before = other_settings(tab)
+  for step in 1..=12 {
+    tab.press("right")
+    expect_mix(tab, min(50 + step, 60))
+  }
+
+  for step in 1..=25 {
+    tab.press("left")
+    expect_mix(tab, max(60 - step, 40))
+  }
+
+  expect other_settings(tab) == before and not is_at_work(tab)
+
+  // The other shortcuts still work.
+  tab.press("r")
+  measuring = other_settings(tab)
+  for (key, percent) in [
+    ("up", 41),
+    ("pageup", 43),
+    ("end", 60),
+    ("down", 59),
+    ("pagedown", 57),
+    ("home", 40),
+  ] {
+    tab.press(key)
+    expect_mix(tab, percent)
+    expect other_settings(tab) == measuring
+  }
+
+  tab.press("shift+right")
+  expect other_settings(tab) != measuring
+  expect_mix(tab, 40)
+}
+
+test "a mouse or a finger moves Mix, and doesn't disturb the student" {
+  set_time_limit(480s)
+  tab = open_blank_tab()
+  tab.add_touch_screen()
+  tab.visit("/")
+  box = tab.bounding_box("Mix")
+  tab.point_at("Mix", box.width / 2.0, box.height / 2.0)
+  tab.pointer_down()
+  tab.point_at("Mix", box.width - 1.0, box.height / 2.0)
+  tab.pointer_up()
+  expect_mix(tab, 60)
+
+  tab.finger_down("Mix", 1.0, box.height / 2.0)
+  tab.finger_up()
+  expect_mix(tab, 40)
+  expect is_at_work(tab)
+}
+
+test "a mix that's chosen in a pause changes nothing until the casting goes on" {
+  set_time_limit(480s)
+  tab = open_page()
+  var cast = twin.pause_student(tab)
+  for _ in 0..20 { tab.press("left") }
+  share = tab.texts(css(".share"))
+  tab.type("Mix", "60")
+  pass_unseen(tab, 1s)
+  expect tab.texts(css(".share")) == share
+
+  // The twin is checked against the page's ledger.
+  twin.work_as_set(tab, edit cast, 2s, front.slowest_pull, none)
+  expect cast.melt.poured.copper > cast.melt.poured.silver
+}
