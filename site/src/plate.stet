@@ -3,7 +3,7 @@ import gpu
 import graphics { Grid, Sampler, Texture }
 import shading { Rgba, Vec2, mix, modulo, vec2 }
 import ./casting { Casting }
-import ./melt
+import ./melt { Depth, Melt }
 import ./mold { lanes }
 import ./strip { kept_columns }
 import ./tips
@@ -45,12 +45,7 @@ pub fn Plate.catch_up(edit self, cast: Casting) {
   @scroll = F32(cast.front.furnace.floor_mod(F64(kept_columns)))
   @start = F32(-cast.length())
   @shores.cells = gpu.Buffer.of(shores_of(cast))
-  @liquid.cells = gpu.Buffer.of(
-    List.filled_by(
-      lanes * melt.depth,
-      cell => F32(cast.melt.excess_copper(cell / melt.depth, cell % melt.depth)),
-    )
-  )
+  @liquid.cells = gpu.Buffer.of(excesses_of(cast.melt))
   @copy_new_cells(cast.strip)
 }
 
@@ -68,6 +63,22 @@ fn shores_of(cast: Casting) -> List<Shore> {
   }
 
   shores
+}
+
+// How much richer in copper each cell is than the background at its depth.
+fn excesses_of(liquid: Melt) -> List<F32> {
+  backgrounds = List.filled_by(melt.depth, ahead => background(liquid, ahead))
+  List.filled_by(lanes * melt.depth, cell => {
+    (lane, ahead) = (cell / melt.depth, cell % melt.depth)
+    F32(liquid.excess_copper(lane, ahead) - backgrounds[ahead])
+  })
+}
+
+// An uneven mix leaves an excess in every lane, which would drown the plumes in one color. An even
+// one has none to take away.
+fn background(liquid: Melt, ahead: Depth) -> F64 {
+  if liquid.poured.copper == liquid.poured.silver { return 0.0 }
+  List.filled_by(lanes, lane => liquid.excess_copper(lane, ahead)).sum() / mold.width
 }
 
 // A lane has `count` new cells. They begin at the texture's column `left`, and at `offset` in the
