@@ -39,6 +39,11 @@ pub view About(accounts: List<Account>, on.close) {
       "sags and forks. Pull slower, and the narrow ones are squeezed out. Stripes grow at right "
       "angles to the front, so a bulge spreads them and a hollow crowds them."
     </p>
+    <p>
+      "Mix is how much of the melt is copper, and by the lever rule, the richer it is, the more of "
+      "the solid is copper stripe. A copper stripe is seven eighths copper and a silver one an "
+      "eighth, so at 55% the copper share settles at (55 − 12.5) ÷ (87.5 − 12.5), or about 57%."
+    </p>
     <h3>"An experiment"</h3>
     <p>
       "Hold one speed until the stripes settle. Then press Measure, and click or tap behind the front "

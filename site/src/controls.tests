@@ -123,3 +123,9 @@ test "a mix that's chosen in a pause changes nothing until the casting goes on" 
   twin.work_as_set(tab, edit cast, 2s, front.slowest_pull, none)
   expect cast.melt.poured.copper > cast.melt.poured.silver
 }
+
+test "How it works explains the lever rule" {
+  tab = open_tab("/")
+  tab.press("?")
+  expect tab.has_text(css(".about"), "by the lever rule, the richer it is, the more of the solid")
+}

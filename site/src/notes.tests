@@ -315,6 +315,43 @@ test "on a phone with three readings, both sliders and the share are in sight, a
   expect status(tab).starts_with("Reading 4: ")
 }
 
+fn share_after(tab: BrowserTab, edit cast: Casting, mix: Int, time: Duration) -> Int {
+  tab.type("Mix", "{mix}")
+  twin.work_by_hand(tab, edit cast, time, speed: 53)
+  share = cast.stripes.copper_share()
+  expect tab.texts(css(".share")) == ["Copper share {share}%"]
+  share
+}
+
+// How many lanes are drawn as copper, 16 µm behind the front, where the strip has cooled.
+fn copper_lanes_shown(tab: BrowserTab) -> Int {
+  List.filled_by(256, k => color(tab, 400, 128 + k)).count(seen => twin.looks_copper(seen))
+}
+
+test "the stripes follow Mix by the lever rule, keep their spacing, and settle again at 50%" {
+  set_time_limit(3600s)
+  tab = open_page()
+  var cast = twin.pause_student(tab)
+  expect share_after(tab, edit cast, 50, 60s) == 50
+  even = copper_lanes_shown(tab)
+  expect share_after(tab, edit cast, 55, 30s) == 57
+  twin.expect_strip_is_shown(tab, cast)
+  expect copper_lanes_shown(tab) > even + 10
+  expect share_after(tab, edit cast, 45, 30s) == 43
+  expect copper_lanes_shown(tab) < even - 10
+
+  tab.click("Measure")
+  click_at(tab, F64(twin.x_of(cast, cast.front.reach[300] - 20.0)), 300.0)
+  tab.click("Measure")
+  expect number_in(rows_of(tab)[0][3]).is_near(1.3, 0.07)
+
+  expect 61 <= share_after(tab, edit cast, 60, 30s) <= 66
+  expect 34 <= share_after(tab, edit cast, 40, 30s) <= 39
+  expect share_after(tab, edit cast, 50, 60s) == 50
+  settled = tab.texts(css(".tally li"))
+  expect share_after(tab, edit cast, 50, 30s) == 50 and tab.texts(css(".tally li")) == settled
+}
+
 fn is_inside(inner: BoundingBox, outer: BoundingBox) -> Bool {
   outer.x <= inner.x < inner.x + inner.width <= outer.x + outer.width
     and outer.y <= inner.y < inner.y + inner.height <= outer.y + outer.height
