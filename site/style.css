@@ -76,6 +76,10 @@ main { position: fixed; inset: 14px; display: grid; grid-template: auto minmax(0
 .readings .row-link { scroll-margin: 2.5rem 0 1.5rem; }
 .readings small { position: absolute; bottom: 2px; left: 8px; white-space: nowrap; color: var(--muted-foreground); }
 
+/* An empty table's usual icon and padding would push its words out of sight. */
+.readings > div:has(> strong) { min-height: 0; padding: 8px; }
+.readings > div:has(> strong) > svg { display: none; }
+
 .plot { display: flex; flex-direction: column; flex: none; margin: 0; }
 [role="tabpanel"] .plot { flex: initial; min-height: 150px; }
 .plot > svg { display: block; width: 100%; height: 170px; min-height: 0; }

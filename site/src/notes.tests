@@ -356,3 +356,15 @@ fn is_inside(inner: BoundingBox, outer: BoundingBox) -> Bool {
   outer.x <= inner.x < inner.x + inner.width <= outer.x + outer.width
     and outer.y <= inner.y < inner.y + inner.height <= outer.y + outer.height
 }
+
+test "the empty notebook says so whole, without scrolling" {
+  set_time_limit(480s)
+  tab = open_page()
+  tab.click("Measure")
+  for (width, height) in [(1280, 720), (1000, 700), (800, 512), (800, 390), (390, 800)] {
+    tab.resize(width, height)
+    pass_unseen(tab, 0ms)
+    words = tab.bounding_box(css(".readings strong", text: "No readings yet."))
+    for around in [".readings", ".notes"] { expect is_inside(words, tab.bounding_box(css(around))) }
+  }
+}
