@@ -55,8 +55,9 @@ pub const measuring_commands: List<Command<Shortcut>> = [
 ]
 
 // The browser moves a slider that has the focus with these keys, unless a shortcut takes them.
-const slider_keys: List<Text> =
-  ["ArrowLeft", "ArrowRight", "ArrowUp", "ArrowDown", "PageUp", "PageDown", "Home", "End"]
+const slider_keys: List<Text> = [
+  "ArrowLeft", "ArrowRight", "ArrowUp", "ArrowDown", "PageUp", "PageDown", "Home", "End",
+]
 
 pub fn keep_for_slider(event: KeyEvent) {
   if slider_keys.has(event.key) and not event.shift { event.stop_propagation() }

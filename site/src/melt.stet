@@ -55,11 +55,12 @@ spec fn keeps(was: Amounts, now: Amounts) -> Bool {
   now.silver >= was.silver and now.copper >= was.copper
 }
 
-// Of all the atoms that have been poured since, `mix` in each hundred were copper. That's exact, but
-// for the part of an atom that's owed.
+// Of all the atoms that have been poured since, `mix` in each hundred were copper. That's exact,
+// but for the part of an atom that's owed, and an even mix has just as many of each.
 pub spec fn Melt.has_poured(self, was: Melt, mix: Mix) -> Bool {
   (silver, copper) = (@poured.silver - was.poured.silver, @poured.copper - was.poured.copper)
   100 * copper + @copper_owed - was.copper_owed == mix * (silver + copper)
+    and if mix == even_mix { copper == silver } else { true }
 }
 
 fn silver_of(cell: Atoms) -> Int { cell_atoms - cell }
