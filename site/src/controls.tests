@@ -121,7 +121,11 @@ test "a mix that's chosen in a pause changes nothing until the casting goes on" 
 
   // The twin is checked against the page's ledger.
   twin.work_as_set(tab, edit cast, 2s, front.slowest_pull, none)
-  expect cast.melt.poured.copper > cast.melt.poured.silver
+  tab.click("How it works")
+  pass_unseen(tab, 0ms)
+  (silver, copper) = (twin.ledger_column(tab, 2), twin.ledger_column(tab, 3))
+  expect silver[..3].sum() == silver[3] < copper[3] == copper[..3].sum()
+  expect copper[3] == cast.melt.poured.copper
 }
 
 test "How it works explains the lever rule" {
