@@ -42,3 +42,43 @@ Each bug's input was run on the page, in a test's tab. A seed is what `Seeds.nex
   notebook covers the copper share and the map's front end.
 - **A picture that's being saved when the GPU is lost never arrives,** as README.md says, and the page
   doesn't say so. Saving again works.
+
+## 2027-01-09, a second look (ee9b564)
+
+**Tried,** mostly where the review above didn't look. The built page, in Chromium with a software GPU:
+keys with the focus on the sliders, tabs, table and "How it works"; other mouse buttons; moving the
+view or turning a phone partway through a line; three fingers; high contrast; a full strip's oldest
+column and saved picture; and the heap over 200 s at Speed 100, which stayed near 30 MB. The casting
+alone: the student left to herself for five minutes from 400 seeds, a hand at each wall and one that
+jumps, steady pulls at 13 speeds, which all settled, and the measuring ticket's case 1 from 100 starts,
+whose slopes were from −0.3 to −0.5. Nothing raised an error, and no proved rule was seen to fail.
+Nothing ran on a real GPU or phone.
+
+### Bugs
+No new kind was found, but the first one above reaches farther than it says.
+
+1. **The smear of unrecorded stripes also comes at Mix 50, on a page that nobody has touched.**
+   - **Input:** seed 125, in a 1280×720 window. Open the page, and pause after 19 s.
+   - **Right:** README.md settles that unrecorded stripes leave a groove "for up to about ten columns".
+   - **Seen:** stripe after stripe runs into a ragged seam that's about 200 columns (20 µm) long, from
+     near lane 370 to lane 415. In the same run of the casting alone, 19 of the front's 102 stripes
+     have no cell in the strip at 15.7 s.
+   - **How often:** in the casting alone, the student's first five minutes hid four or more stripes at
+     a time for over 100 columns on end, for 11 of 200 widely spread seeds. The longest was 190
+     columns, from seed 315010014.
+
+### For the owner to decide
+- **That bug sets two of the owner's rules against each other.** The ticket says that at 50% the casting
+  is exactly what it was, and that casting has the smear. So either it may change, or "about ten
+  columns" has to.
+- **The experiment in "How it works" goes wrong if it's followed as written.** It says to hold one speed
+  until the stripes settle, but not to send the student home, and she takes Speed back after 20 s. With
+  seed 7, drag Speed to 0, wait 120 s, and press R and T. That read 1.42 µm at 3.72 µm/s, and with her
+  at home, 2.28 µm at 0.94 µm/s. While she's only waiting, her button is off and the caption is the same
+  as when she's at home. Pressing the button then calls her back, and she changes Speed at once.
+- **A line's start slides over the strip if the view moves during the drag.** At 1280×720, press at
+  (700, 200), drag to (700, 500), scroll sideways by 200 px, and let go. The whole line is laid 14 µm
+  from the place that was pressed. Zooming during a drag moves its start too. The reading is of the line
+  as it's drawn, but a line can't be drawn out past the window by scrolling.
+- **In a light high-contrast theme, the plot has no axes to be seen.** With Chromium's forced colors on,
+  its grid, numbers and units are white on white, and the points float on a blank panel.
