@@ -271,3 +271,63 @@ test "the copper share is the stripes' own, while they lag and when a fast pull 
   share = casting.stripes.copper_share()
   expect 55 < share < 61 and copper_across(casting, newest_column(casting)).is_near(F64(share), 0.7)
 }
+
+// ## Stripes that go unrecorded
+
+// Some unrecorded stripes are near `y`, and some have been for this many columns on end.
+data Smear { y: F64, columns: F64 }
+
+// Follows each place on the front where `count` stripes within 1 µm have no cell in the strip. It
+// needn't be the same stripes all along, so a smear that they take turns to feed still counts.
+data Watch { count: Int, drift: F64, smears: List<Smear> = [], longest: F64 = 0.0 }
+
+fn Watch.see(edit self, casting: Casting) {
+  unrecorded = tips.all(casting.stripes.all).filter(tip => tip.own_lanes().0 == tip.own_lanes().1)
+  before = replace(edit @smears, [])
+  for last in (@count - 1)..unrecorded.size {
+    (top, bottom) = (unrecorded[last + 1 - @count].middle(), unrecorded[last].middle())
+    if from_ticks(bottom - top) > 10.0 { continue }
+    y = from_ticks((top + bottom) / 2)
+    so_far = before.filter(smear => smear.y.is_near(y, @drift)).map(smear => smear.columns).max()
+    columns = (so_far else 0.0) + casting.front.advance_at(top)
+    @smears.push(Smear { y, columns })
+    @longest = max(@longest, columns)
+  }
+}
+
+// Four stripes never all go unrecorded for over 2 µm, and a lone one doesn't for over 1 µm.
+fn expect_no_smear(edit casting: Casting, steps: Int, step: fn(edit Casting)) {
+  var pile = Watch { count: 4, drift: 10.0 }, lone = Watch { count: 1, drift: 2.0 }
+  for _ in 0..steps {
+    step(edit casting)
+    pile.see(casting)
+    lone.see(casting)
+  }
+
+  expect pile.longest <= 20.0
+  expect lone.longest <= 10.0
+}
+
+test "the student's first five minutes leave no smear" {
+  set_time_limit(480s)
+  seed = each(u32(125), 315_010_014)
+  var casting = Casting(seed)
+  expect_no_smear(edit casting, student.head_start(seed, 800.0).steps + 18_000, (edit cast) => {
+    pose = student.pose(seed, cast.steps)
+    cast.step(pose.pull, pose.grip())
+  })
+}
+
+test "drawing the front right out at the fastest pull and the poorest mix leaves no smear" {
+  set_time_limit(240s)
+  var casting = student.head_start(7, 800.0)
+  hand = Hand { y: 256.0, lead: 235.0 }
+  expect_no_smear(edit casting, 1800, (edit cast) => cast.step(fastest_pull, hand, 40))
+}
+
+test "holding the front right back at the fastest pull leaves no smear, at either end of Mix" {
+  set_time_limit(960s)
+  var casting = student.head_start(u32(each(101..=120)), 800.0)
+  (hand, mix) = (Hand { y: 256.0, lead: -230.0 }, each(melt.poorest_mix, melt.richest_mix))
+  expect_no_smear(edit casting, 1800, (edit cast) => cast.step(fastest_pull, hand, mix))
+}
