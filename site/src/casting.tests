@@ -1,3 +1,4 @@
+import random { Rng }
 import ./front { fastest_pull, slowest_pull, usual_pull }
 import ./mold { Solid }
 import ./student
@@ -182,14 +183,17 @@ test "however it's handled, the front keeps a sane number of stripes" (seed: u32
   }
 }
 
-test "any steady pull settles into stripes that neither fork nor end" {
+// The counts are the means of four seeds, which differ by up to an eighth.
+test "any steady pull settles at its own spacing, into stripes that neither fork nor end" {
   set_time_limit(240s)
-  pull = each(slowest_pull, 0.22, 0.3, 0.7, 1.0, fastest_pull)
+  (pull, count) =
+    each((slowest_pull, 46), (0.22, 52), (0.3, 68), (0.7, 80), (1.0, 102), (fastest_pull, 112))
   var casting = Casting(2)
   while casting.front.furnace < 700.0 { casting.step(pull, none) }
   settled = casting.marks.size
   while casting.front.furnace < 1100.0 { casting.step(pull, none) }
   expect casting.marks.size == settled
+  expect (casting.stripes.all.size - count).abs() <= count / 8
 }
 
 // ## The mix
@@ -330,4 +334,25 @@ test "holding the front right back at the fastest pull leaves no smear, at eithe
   var casting = student.head_start(u32(each(101..=120)), 800.0)
   (hand, mix) = (Hand { y: 256.0, lead: -230.0 }, each(melt.poorest_mix, melt.richest_mix))
   expect_no_smear(edit casting, 1800, (edit cast) => cast.step(fastest_pull, hand, mix))
+}
+
+// Half of all choices are at an end of their range, which is where stripes are pressed hardest.
+fn often_extreme(edit rng: Rng, least: F64, most: F64) -> F64 {
+  least + (most - least) * (2.0 * rng.float() - 0.5).clamp(0.0, 1.0)
+}
+
+test "no run of speeds, bends and mixes leaves a smear" (seed: u32) {
+  set_time_limit(480s)
+  var casting = Casting(seed), rng = random.new(seed)
+  var pull = usual_pull, hand = Hand { y: 0.0, lead: 0.0 }, mix: Mix = even_mix
+  expect_no_smear(edit casting, 3600, (edit cast) => {
+    if rng.chance(1.0 / 300.0) {
+      pull = often_extreme(edit rng, slowest_pull, fastest_pull)
+      hand.y = often_extreme(edit rng, 0.0, mold.width)
+      hand.lead = often_extreme(edit rng, -230.0, 230.0)
+      mix = often_extreme(edit rng, 40.0, 60.0).round().to_int_clamped(40, 60)
+    }
+
+    cast.step(pull, hand, mix)
+  })
 }
