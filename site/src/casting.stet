@@ -36,6 +36,13 @@ pub type Casting {
     }
   }
 
+  // No stripe is left thin, where the strip may not record it, for more than eight columns.
+  claim every pub method {
+    every stripe in @stripes.all {
+      stripe.width >= ticks_per_lane or stripe.thin_for <= 8 * ticks_per_lane
+    }
+  }
+
   // No mark outlasts the strip under it, and none is lost before that is.
   claim every pub method {
     every mark in @marks { @has_strip_under(mark) }

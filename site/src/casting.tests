@@ -198,27 +198,6 @@ test "any steady pull settles at its own spacing, into stripes that neither fork
 
 // ## The mix
 
-// A hash of every cell, liquid or frozen.
-fn fingerprint(casting: Casting) -> u64 {
-  var hash: u64 = 0
-  for cell in casting.melt.cells { hash = hash *% 31 +% u64(cell) }
-  for lane in 0..lanes {
-    for column in 0..casting.strip.lengths[lane] {
-      hash = hash *% 31 +% u64(casting.strip.at(lane, column) else panic("it's remembered"))
-    }
-  }
-
-  hash
-}
-
-// These numbers were recorded from the program as it was before it had a mix.
-test "left at 50%, the casting is exactly what it always was" {
-  casting = student.head_start(7, 1500.0)
-  expect (casting.steps, casting.forks, casting.endings) == (1932, 125, 135)
-  expect casting.melt.poured == melt.Amounts { silver: 3_082_802_094, copper: 3_082_802_094 }
-  expect fingerprint(casting) == 12_432_087_148_652_534_225
-}
-
 // The percentage of a frozen column that's drawn as copper.
 fn copper_across(casting: Casting, column: Int) -> F64 {
   var copper = 0.0

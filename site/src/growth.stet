@@ -38,13 +38,15 @@ spec fn stopped_short(was: [Stripe], now: [Stripe], index: Int, shift: Int) -> I
   min(max(top_of(was, index) + shift, highest), lowest)
 }
 
-// Each stripe has the hunger that its own tip gave it, and nothing else has changed.
+// Each stripe has the hunger that its own tip gave it, and knows how long it has been thin. Nothing
+// else has changed.
 spec fn has_fed(was: [Stripe], now: [Stripe], liquid: Melt, shape: Front) -> Bool {
   own_tips = tips.all(was)
   now.size == was.size and every index in 0..was.size {
     identical(now[index], Stripe {
       ..was[index],
       hunger: own_tips[index].next_hunger(liquid, shape),
+      thin_for: own_tips[index].next_thin_for(shape),
     })
   }
 }
@@ -70,5 +72,8 @@ fn jostle(edit row: Stripes, liquid: Melt, shape: Front) {
 fn feed(edit row: Stripes, liquid: Melt, shape: Front) {
   claim has_fed(old row.all, row.all, liquid, shape)
 
-  for index, tip in tips.all(row.all) { row.set_hunger(index, tip.next_hunger(liquid, shape)) }
+  for index, tip in tips.all(row.all) {
+    row.set_hunger(index, tip.next_hunger(liquid, shape))
+    row.set_thin_for(index, tip.next_thin_for(shape))
+  }
 }

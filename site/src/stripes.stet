@@ -13,24 +13,34 @@ pub const narrowest_split = 3 * ticks_per_lane
 // bud, but enough to freeze some atoms at the slowest creep.
 pub const thinnest = ticks_per_lane / 16
 
+// A thin stripe is under a lane wide, so the strip may not record it. It ends once it has been thin
+// for more than eight columns, however it's fed. Thin stripes that are swept sideways together
+// don't press each other down to slivers, and would pile up otherwise.
+pub const longest_thin = 8 * ticks_per_lane
+
 // A fork's branches start hungry, which gives them time to push their neighbors aside. Two stripes
 // that have just joined start well fed, which gives them time to narrow.
 const hunger_after_fork = 1.4
 const hunger_after_join = 0.7
 
 // `width` is in ticks. `vigor` is near 1.0, and says how hard the stripe pushes for room. If they
-// were all alike, they'd all be the same width, and would all split at once.
-pub data Stripe { solid: Solid, width: Size, hunger: F64, vigor: F64 }
+// were all alike, they'd all be the same width, and would all split at once. `thin_for` is how
+// many ticks it has grown since it was last a lane wide.
+pub data Stripe { solid: Solid, width: Size, hunger: F64, vigor: F64, thin_for: Int = 0 }
+
+pub fn Stripe.is_thin(self) -> Bool { @width < ticks_per_lane }
+
+pub fn Stripe.is_overdue(self) -> Bool { @is_thin() and @thin_for > longest_thin }
 
 pub type Fate = carries_on | splits | ends
 
-// A stripe's fate depends on nothing but its own width and hunger.
+// A stripe's fate depends on nothing but its own width and hunger, and how long it has been thin.
 pub fn Stripe.fate(self) -> Fate {
   claim (result == :splits) == (@hunger > starving and @width >= narrowest_split)
-  claim (result == :ends) == (@hunger < crowded and @width <= sliver)
+  claim (result == :ends) == ((@hunger < crowded and @width <= sliver) or @is_overdue())
 
   if @hunger > starving and @width >= narrowest_split { return :splits }
-  if @hunger < crowded and @width <= sliver { :ends } else { :carries_on }
+  if (@hunger < crowded and @width <= sliver) or @is_overdue() { :ends } else { :carries_on }
 }
 
 // They're listed from the wall at y = 0 to the other.
@@ -119,6 +129,14 @@ pub fn Stripes.set_hunger(edit self, index: Size, hunger: F64) {
   @all[index].hunger = hunger
 }
 
+pub fn Stripes.set_thin_for(edit self, index: Size, thin_for: Int) {
+  require index < @all.size
+  claim identical(@all[index], Stripe { ..(old @all)[index], thin_for })
+  claim every other in 0..@all.size { other == index or identical(@all[other], (old @all)[other]) }
+
+  @all[index].thin_for = thin_for
+}
+
 // Lets one stripe meet its fate.
 pub fn Stripes.settle(edit self, index: Size) -> Fate {
   require index < @all.size
@@ -138,6 +156,9 @@ pub fn Stripes.settle(edit self, index: Size) -> Fate {
     :splits => split(edit @all, index)
     :ends => remove(edit @all, index)
   }
+
+  prove @all.sum(width_of) == span
+  prove index == 0 or @all[index - 1].width <= span
 
   fate
 }
@@ -180,14 +201,18 @@ fn newborn(solid: Solid, width: Size, seed: Int) -> Stripe {
   Stripe { solid, width, hunger: hunger_after_fork, vigor: random_vigor(seed) }
 }
 
-// The neighbors are of one solid, so they close over the gap and go on as one stripe.
+// The neighbors are of one solid, so they close over the gap and go on as one stripe. If that's
+// still thin, it has no more time than either of them had.
 fn remove(edit all: List<Stripe>, index: Size) {
   gap = all.remove(index).width
   heir = max(index - 1, 0)
   all[heir].width += gap
   if 0 < index < all.size {
-    all[heir].width += all.remove(index).width
-    all[heir].hunger = hunger_after_join
+    lower = all.remove(index)
+    edit joined = all[heir]
+    joined.width += lower.width
+    joined.hunger = hunger_after_join
+    joined.thin_for = max(joined.thin_for, lower.thin_for)
   }
 }
 
@@ -206,7 +231,12 @@ spec fn after_fate(row: [Stripe], index: Int) -> [Stripe] {
     }
     :ends => match (above.last(), below.first()) {
       (some(upper), some(lower)) => {
-        joined = Stripe { ..widened(widened(upper, stripe), lower), hunger: hunger_after_join }
+        joined = Stripe {
+          ..widened(widened(upper, stripe), lower),
+          hunger: hunger_after_join,
+          thin_for: max(upper.thin_for, lower.thin_for),
+        }
+
         above[..(index - 1)] + [joined] + below[1..]
       }
       (some(upper), none) => above[..(index - 1)] + [widened(upper, stripe)]
@@ -224,6 +254,7 @@ spec fn widened(heir: Stripe, gone: Stripe) -> Stripe {
 pub spec fn settled_from(row: [Stripe], index: Int) -> [Stripe] {
   require 0 <= index <= row.size
   claim result.size >= index
+  claim every later in index..result.size { not result[later].is_overdue() }
   decreases row.size - index
 
   if index == row.size { row } else { after_fate(settled_from(row, index + 1), index) }
@@ -238,7 +269,7 @@ pub spec fn fate_in_turn(row: [Stripe], index: Int) -> Fate {
 
 // Taking turns lets no fate spread along the front. A stripe meets the fate that it had at the
 // start, unless the very next one has just ended and left it wider. Even then, it can't split
-// unless it's starving, or end unless it's a crowded sliver.
+// unless it's starving, or end unless it's a crowded sliver or has been thin for too long.
 pub proof fn fates_are_local(row: [Stripe], index: Int) {
   require 0 <= index < row.size
 

@@ -45,6 +45,26 @@ test "a crowded stripe ends only once it's a sliver, and its neighbors join" {
   expect stripes.all[9].solid == :copper and stripes.all[9].width == width
 }
 
+test "a stripe that's under a lane wide for over eight columns ends, however well it's fed" {
+  (width, thin_for, fate) = each(
+    (ticks_per_lane - 1, 8 * ticks_per_lane, Fate.carries_on),
+    (ticks_per_lane - 1, 8 * ticks_per_lane + 1, Fate.ends),
+    (ticks_per_lane, 8 * ticks_per_lane + 1, Fate.carries_on),
+  )
+  expect Stripe { solid: :silver, width, hunger: 1.0, vigor: 1.0, thin_for }.fate() == fate
+}
+
+test "two thin stripes that join have been thin for as long as either had" {
+  (upper, lower) = each((5, 7), (7, 5))
+  var stripes = Stripes(1)
+  for index in [11, 10, 9] { squeeze(edit stripes, index) }
+  stripes.set_thin_for(9, upper)
+  stripes.set_thin_for(11, lower)
+  stripes.set_hunger(10, 0.3)
+  expect stripes.settle(10) == :ends
+  expect stripes.all[9].is_thin() and stripes.all[9].thin_for == 7
+}
+
 test "a stripe can be squeezed out against either wall" {
   index = each(0, 79)
   var stripes = Stripes(1)

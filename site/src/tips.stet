@@ -34,6 +34,8 @@ pub fn Tip.bottom(self) -> Int { @top + @stripe.width }
 
 // The range of lanes whose middles it covers. Every lane belongs to just one tip.
 pub fn Tip.own_lanes(self) -> (Int, Int) {
+  claim @stripe.is_thin() or result.0 < result.1
+
   half = ticks_per_lane / 2
   ((@top - half).ceil_div(ticks_per_lane), (@bottom() - half).ceil_div(ticks_per_lane))
 }
@@ -83,6 +85,15 @@ pub fn Tip.next_hunger(self, melt: Melt, front: Front) -> F64 {
   @stripe.hunger + (felt - @stripe.hunger) * grown / memory
 }
 
+// How long the stripe has been thin, after the front's latest step.
+pub fn Tip.next_thin_for(self, front: Front) -> Int {
+  if @stripe.is_thin() {
+    @stripe.thin_for + mold.to_ticks(front.advance_at(@middle()))
+  } else {
+    0
+  }
+}
+
 spec fn touches(tip: Tip, lane: Lane) -> Bool {
   tip.top - 2 * ticks_per_lane <= lane * ticks_per_lane <= tip.bottom() + ticks_per_lane
 }
@@ -99,11 +110,13 @@ spec fn looks_alike(tip: Tip, melt: Melt, front: Front, melt_2: Melt, front_2: F
   }
 }
 
-// Nothing matters to a tip's hunger but the liquid and the front in the lanes that it touches.
-pub proof fn hunger_is_local(tip: Tip, melt: Melt, front: Front, melt_2: Melt, front_2: Front) {
+// Nothing matters to a tip's hunger, or to how long it has been thin, but the liquid and the front
+// in the lanes that it touches.
+pub proof fn feeding_is_local(tip: Tip, melt: Melt, front: Front, melt_2: Melt, front_2: Front) {
   require looks_alike(tip, melt, front, melt_2, front_2)
   require tip.bottom() <= span
   claim identical(tip.next_hunger(melt, front), tip.next_hunger(melt_2, front_2))
+  claim tip.next_thin_for(front) == tip.next_thin_for(front_2)
 }
 
 // ## Jostling

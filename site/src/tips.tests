@@ -26,6 +26,15 @@ test "a tip gets hungrier only if its own middle is short of its own ingredient"
   expect tip_over(:silver, 110, 120).next_hunger(liquid, moving) < 1.0
 }
 
+test "a tip counts the columns that it grows while it's thin, and starts over once it's a lane wide" {
+  var tip = tip_over(:silver, 100, 101)
+  tip.stripe.thin_for = 3 * ticks_per_lane
+  moving = moving_front()
+  expect tip.next_thin_for(moving) == 0
+  tip.stripe.width -= 1
+  expect from_ticks(tip.next_thin_for(moving)).is_near(3.0 + moving.advance[100], from_ticks(1))
+}
+
 test "a stripe at a wall counts as half of one that's twice as wide" {
   expect tip_over(:silver, 0, 3).spacing(Front()) == 6.0
   expect tip_over(:silver, 1, 4).spacing(Front()) == 3.0
