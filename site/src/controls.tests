@@ -133,3 +133,69 @@ test "How it works explains the lever rule" {
   tab.press("?")
   expect tab.has_text(css(".about"), "by the lever rule, the richer it is, the more of the solid")
 }
+
+// ## Who has Speed
+
+fn says_she_will_be_back(tab: BrowserTab) -> Bool {
+  tab.has_text(css(".caption"), "The student will be back")
+}
+
+fn bend(tab: BrowserTab, time: Duration) {
+  twin.hold_pointer(tab, 780.0, 120.0)
+  wait(time)
+  tab.pointer_up()
+}
+
+test "the student comes back after a bend, but not once Speed has been moved" {
+  set_time_limit(960s)
+  tab = open_page()
+  tab.set_gpu_drawing(false)
+  bend(tab, 2s)
+  wait(10s)
+  expect says_she_will_be_back(tab) and not is_at_work(tab)
+  wait(11s)
+  expect is_at_work(tab) and not says_she_will_be_back(tab)
+
+  hers = tab.value("Speed").to_int() else panic("it isn't a number")
+  tab.press("left")
+  expect tab.value("Speed") == "{hers - 5}"
+  bend(tab, 2s)
+  always(
+    () => tab.value("Speed") == "{hers - 5}" and not says_she_will_be_back(tab),
+    () => wait(60s),
+  )
+  tab.click("Let the student work")
+  expect is_at_work(tab)
+}
+
+test "a mouse, a finger or a key on Speed sends the student home" {
+  set_time_limit(480s)
+  tab = open_blank_tab()
+  tab.add_touch_screen()
+  tab.visit("/")
+  for means in ["mouse", "finger", "key"] {
+    expect is_at_work(tab)
+    match means {
+      "mouse" => {
+        tab.point_at("Speed", 30.0, 12.0)
+        tab.pointer_down()
+        tab.pointer_up()
+      }
+      "finger" => {
+        tab.finger_down("Speed", 100.0, 12.0)
+        tab.finger_up()
+      }
+      else => tab.press_in("Speed", "home")
+    }
+
+    wait(60s)
+    expect not is_at_work(tab)
+    tab.press("s")
+  }
+}
+
+test "How it works says that setting Speed sends the student home" {
+  tab = open_tab("/")
+  tab.press("?")
+  expect tab.has_text(css(".about"), "Setting Speed sends the student home")
+}

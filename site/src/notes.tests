@@ -218,6 +218,27 @@ test "three speeds give three readings, which can be plotted, found again, repea
   expect saved.lines()[1..].join(" ") == kept.map(row => row[..5].join(",")).join(" ")
 }
 
+test "the experiment in How it works measures the speeds that were set, with no more said to the student" {
+  set_time_limit(3600s)
+  tab = open_page()
+  for (speed, time, spacing, recorded) in [
+    (0, 120s, 2.1, 0.95),
+    (50, 60s, 1.3, 2.82),
+    (80, 30s, 1.1, 5.46),
+  ] {
+    tab.type("Speed", "{speed}")
+    pass_unseen(tab, time)
+    expect tab.value("Speed") == "{speed}"
+    tab.click("Measure")
+    click_at(tab, twin.furnace_x - 20.0, 300.0)
+    tab.click("Measure")
+    row = rows_of(tab).last() else panic("there's no reading")
+    expect number_in(row[3]).is_near(spacing, 0.15) and number_in(row[4]).is_near(recorded, 0.02)
+  }
+
+  expect_plot_of_three(tab)
+}
+
 test "a reading outlasts its strip, and the oldest row can still be measured" {
   set_time_limit(3600s)
   tab = open_page()
