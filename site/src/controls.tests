@@ -199,3 +199,56 @@ test "How it works says that setting Speed sends the student home" {
   tab.press("?")
   expect tab.has_text(css(".about"), "Setting Speed sends the student home")
 }
+
+type Deed = faster | slide | bend | let_go | mix | pause | measure | button | short_wait | long_wait
+type Deeds = List<Deed> where it.size <= 24
+
+// The student sets Speed whenever she's at work, so this is also when a speed stays.
+test "whatever is done, the student stays home until she's called, and the caption says if she'll be back" (
+  deeds: Deeds,
+) {
+  set_time_limit(480s)
+  tab = open_tab("/")
+  var is_home = false, is_held = false, is_measuring = false, seconds_to_wait = 0
+  for deed in deeds {
+    match deed {
+      :faster => {
+        tab.press_in("Pause", "right")
+        is_home = true
+      }
+      :slide => {
+        tab.type("Speed", if tab.value("Speed") == "0" { "80" } else { "0" })
+        is_home = true
+      }
+      :bend => {
+        tab.press("shift+right")
+        is_held = not is_measuring
+      }
+      :let_go => {
+        tab.press("escape")
+        if is_held { seconds_to_wait = 20 }
+        is_held = false
+      }
+      :mix => tab.type("Mix", if tab.value("Mix") == "45" { "55" } else { "45" })
+      :pause => tab.press("p")
+      :measure => {
+        tab.press("r")
+        (is_home, is_held, is_measuring) = (true, false, not is_measuring)
+      }
+      :button => {
+        tab.press("s")
+        is_home = not (is_home or is_held or seconds_to_wait > 0)
+        (is_held, is_measuring, seconds_to_wait) = (false, false, 0)
+      }
+      :short_wait | :long_wait => {
+        seconds = if deed == :short_wait { 7 } else { 60 }
+        wait(1s * seconds)
+        seconds_to_wait = max(seconds_to_wait - seconds, 0)
+      }
+    }
+
+    is_away = is_held or seconds_to_wait > 0
+    expect is_at_work(tab) == (not is_home and not is_away)
+    expect says_she_will_be_back(tab) == (not is_home and is_away)
+  }
+}
