@@ -19,7 +19,7 @@ main { position: fixed; inset: 14px; display: grid; grid-template: auto minmax(0
 
 .caption { width: 22rem; padding: 10px 16px 12px; pointer-events: none; }
 .caption h1 { margin: 0; font: 500 1.35rem/1.4 Georgia, "Times New Roman", serif; }
-.hint { margin: 0 0 6px; font-size: 0.82rem; color: var(--muted-foreground); }
+.hint, .waiting { margin: 0 0 6px; font-size: 0.82rem; color: var(--muted-foreground); }
 .tally { display: flex; gap: 1rem; margin: 0; padding: 0; list-style: none; font-size: 0.82rem; font-variant-numeric: tabular-nums; }
 .tally li { display: flex; align-items: center; gap: 6px; margin: 0; }
 .forks::before, .endings::before { content: ""; width: 11px; height: 11px; border: 2px solid; }
@@ -123,7 +123,7 @@ main { position: fixed; inset: 14px; display: grid; grid-template: auto minmax(0
   main { inset: 8px; }
   .caption { width: calc(100vw - 16px); padding: 6px 12px 8px; }
   .caption h1 { font-size: 1.1rem; }
-  .hint { margin-bottom: 2px; }
+  .hint, .waiting { margin-bottom: 2px; }
   .tools { gap: 2px 4px; padding-block: 3px; }
   .ledger table { font-size: 0.72rem; }
 }

@@ -46,10 +46,14 @@ pub view About(accounts: List<Account>, on.close) {
     </p>
     <h3>"An experiment"</h3>
     <p>
-      "Hold one speed until the stripes settle. Then press Measure, and click or tap behind the front "
-      "to lay a test line from wall to wall, or drag one of your own. A pair of stripes has two edges, "
-      "so the spacing is twice the line's length, divided by the edges that it crosses. The speed is "
-      "the mean of what the strip recorded there as it froze."
+      "Set Speed, and wait until the stripes settle. Setting Speed sends the student home, so it "
+      "stays as you left it until you call her back with her button."
+    </p>
+    <p>
+      "Then press Measure, and click or tap behind the front to lay a test line from wall to wall, "
+      "or drag one of your own. A pair of stripes has two edges, so the spacing is twice the line's "
+      "length, divided by the edges that it crosses. The speed is the mean of what the strip "
+      "recorded there as it froze."
     </p>
     <p>
       "Do that at several speeds. Theory says that spacing² × speed stays the same, so on logarithmic "

@@ -496,12 +496,11 @@ fn is_student_working(tab: BrowserTab) -> Bool {
   tab.is_visible("A student is at work. Press and drag to take over.")
 }
 
-test "the student steps aside for 20 seconds after a touch, or for good if she's sent home" {
+test "the student steps aside for 20 seconds after a bend, or for good if she's sent home" {
   set_time_limit(480s)
   tab = open_tab("/")
   expect is_student_working(tab)
-  tab.press("left")
-  expect tab.texts(css(".speed .number")) == ["0.9×"]
+  for key in ["shift+right", "escape"] { tab.press(key) }
   wait(19s)
   expect not is_student_working(tab)
   wait(2s)
@@ -512,6 +511,10 @@ test "the student steps aside for 20 seconds after a touch, or for good if she's
   expect not is_student_working(tab)
   tab.press("s")
   expect is_student_working(tab)
+
+  tab.press("left")
+  wait(30s)
+  expect tab.texts(css(".speed .number")) == ["0.9×"] and not is_student_working(tab)
 }
 
 test "the keys' hand keeps the student away until it's let go, or she's called back" {

@@ -8,7 +8,7 @@ import ./mold
 import ./solid { Look }
 import ./survey
 
-// The student waits this long after the person's last touch before she takes over.
+// The student waits this long after the person's last bend before she takes over.
 const student_patience = 20s
 
 // How the person is holding the front.
@@ -27,6 +27,8 @@ pub var is_student_welcome = true
 
 pub live is_student_working =
   @is_student_welcome and @grip is none and not keep_student_waiting.running
+
+pub live is_student_waiting = @is_student_welcome and not @is_student_working
 
 action keep_student_waiting() {
   restart if running
@@ -172,9 +174,10 @@ pub fn zoom_by(factor: F64) {
 pub live slider = (100.0 * (@pull / slowest_pull).ln() / (fastest_pull / slowest_pull).ln()).round()
   .to_int_clamped(0, 100)
 
+// This sends the student home, or she'd take the speed back before the stripes had settled.
 pub fn slide_to(position: Int) {
   @pull = slowest_pull * (fastest_pull / slowest_pull).pow(F64(position.clamp(0, 100)) / 100.0)
-  keep_student_waiting()
+  @is_student_welcome = false
 }
 
 // The slider moves with the student, so the person carries on from whatever pull she was using.

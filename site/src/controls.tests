@@ -1,3 +1,4 @@
+import random
 import test_tabs { BrowserTab, css, open_blank_tab, open_tab, wait }
 import ./front
 import ./seeds { Seeds }
@@ -32,7 +33,7 @@ test "the student works on through a change of mix, which outlasts the GPU but n
 
 test "moving Mix doesn't call the student back, or keep her waiting any longer" {
   tab = open_tab("/")
-  tab.press("left")
+  for key in ["shift+right", "escape"] { tab.press(key) }
   wait(19s)
   tab.type("Mix", "45")
   expect not is_at_work(tab)
@@ -201,16 +202,16 @@ test "How it works says that setting Speed sends the student home" {
 }
 
 type Deed = faster | slide | bend | let_go | mix | pause | measure | button | short_wait | long_wait
-type Deeds = List<Deed> where it.size <= 24
 
-// The student sets Speed whenever she's at work, so this is also when a speed stays.
-test "whatever is done, the student stays home until she's called, and the caption says if she'll be back" (
-  deeds: Deeds,
-) {
+// The student sets Speed whenever she's at work, so this is also when a speed stays. A page is slow
+// to open, so there are a few long runs and not many short ones.
+test "whatever is done, the student stays home until she's called, and the caption says if she'll be back" {
   set_time_limit(480s)
   tab = open_tab("/")
   var is_home = false, is_held = false, is_measuring = false, seconds_to_wait = 0
-  for deed in deeds {
+  var rng = random.new(each(1, 2))
+  for _ in 0..600 {
+    deed = Deed.all[rng.below(Deed.all.size)]
     match deed {
       :faster => {
         tab.press_in("Pause", "right")

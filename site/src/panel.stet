@@ -30,6 +30,9 @@ pub view Caption(tally: Tally) {
   <header class="caption glass">
     <h1>"Stripes From a Melt"</h1>
     <p class="hint">{hint()}</p>
+    if controls.is_student_waiting {
+      <p class="waiting">"The student will be back 20 s after your last bend."</p>
+    }
     <ul class="tally">
       <li>{tally.stripes.with_noun("stripe")}</li>
       <li class="forks">{tally.forks.with_noun("fork")}</li>

@@ -27,7 +27,7 @@ test "measuring sends the student home, and calling her back ends it" {
   expect not is_pressed(tab, "Measure") and is_pressed(tab, "Let the student work")
 
   // She had only stepped aside here, and would have come back.
-  tab.press("left")
+  for key in ["shift+right", "escape"] { tab.press(key) }
   for _ in 0..2 { tab.click("Measure") }
   wait(30s)
   expect not is_pressed(tab, "Measure") and not is_pressed(tab, "Let the student work")
