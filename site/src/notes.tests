@@ -389,3 +389,21 @@ test "the empty notebook says so whole, without scrolling" {
     for around in [".readings", ".notes"] { expect is_inside(words, tab.bounding_box(css(around))) }
   }
 }
+
+test "a reload asks first, just when the notebook has readings" {
+  set_time_limit(960s)
+  tab = open_page()
+  for key in ["r", "t", "t", "r"] { tab.press(key) }
+  expect rows_of(tab).size == 2
+  for label in ["Delete reading 1", "Save as CSV", "Show the readings"] { tab.click(label) }
+  expect tab.browser_messages().is_empty()
+  tab.reload()
+  expect tab.browser_messages() == ["Leave site?"]
+
+  pass_unseen(tab, 200ms)
+  for key in ["r", "t", "t"] { tab.press(key) }
+  expect rows_of(tab).size == 2
+  for number in [1, 2] { tab.click("Delete reading {number}") }
+  tab.reload()
+  expect tab.browser_messages() == ["Leave site?"]
+}
