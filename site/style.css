@@ -2,6 +2,12 @@
 @palette { color: #f08a3c; gray: warm }
 
 html, body { margin: 0; height: 100%; overflow: hidden; background: #0d0a0b; }
+
+/* A swipe that has nothing left to scroll would otherwise go Back, or reload. A dialog usually keeps
+   its swipes from the page, but Chromium then goes Back for them. */
+html, body { overscroll-behavior: none; }
+dialog, dialog::backdrop { overscroll-behavior: auto; }
+
 canvas { position: fixed; inset: 0; width: 100%; height: 100%; touch-action: none; cursor: grab; }
 canvas:active { cursor: grabbing; }
 

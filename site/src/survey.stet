@@ -1,4 +1,5 @@
 // The state of measuring: where the view is, the line that's being laid, and the notebook.
+import router
 import shading { Vec2, vec2 }
 import ./camera { Drag }
 import ./gauge { Line }
@@ -96,6 +97,13 @@ pub fn lay_at_middle() {
 // ## The notebook
 
 pub var book = Notebook()
+
+// The readings are kept nowhere else.
+task guard_readings {
+  run while not @book.entries.is_empty()
+
+  await router.ask_before_leaving("Leave, and lose the notebook's readings?")
+}
 
 live oldest_column = @seen?.oldest else 0
 
