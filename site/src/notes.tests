@@ -407,3 +407,88 @@ test "a reload asks first, just when the notebook has readings" {
   tab.reload()
   expect tab.browser_messages() == ["Leave site?"]
 }
+
+// ## Small windows
+
+// A browser scrolls by whole pixels, so this allows for part of one.
+fn is_within(inner: BoundingBox, outer: BoundingBox) -> Bool {
+  is_inside(inner, BoundingBox {
+    x: outer.x - 0.9,
+    y: outer.y - 0.9,
+    width: outer.width + 1.8,
+    height: outer.height + 1.8,
+  })
+}
+
+// The middle of a finger's width of the window that no panel covers. It's the farthest such place
+// from the melt.
+fn room_to_tap(tab: BrowserTab) -> (F64, F64)? {
+  (window, panels) = (tab.bounding_box(css("canvas")), tab.bounding_boxes(css(".glass")))
+  (long, short) = (max(window.width, window.height), min(window.width, window.height))
+  for along in 0..(long * 0.55).to_int_clamped() by 4 {
+    for across in 0..(short - 44.0).to_int_clamped() by 4 {
+      (x, y) = if window.height > window.width {
+        (F64(across), long - 44.0 - F64(along))
+      } else {
+        (F64(along), F64(across))
+      }
+
+      finger = BoundingBox { x, y, width: 44.0, height: 44.0 }
+      if not panels.any(panel => panel.overlaps(finger)) { return (x + 22.0, y + 22.0) }
+    }
+  }
+
+  none
+}
+
+// All that the experiment needs is in sight, with the whole of one reading's row.
+fn expect_in_sight(tab: BrowserTab, number: Int) {
+  pass_unseen(tab, 0ms)
+  [caption, notes, tools] = tab.bounding_boxes(css(".glass")) else panic("there are three panels")
+  window = tab.bounding_box(css("canvas"))
+  expect [caption, notes, tools].all(panel => is_inside(panel, window))
+  expect not notes.overlaps(caption) and not notes.overlaps(tools) and not caption.overlaps(tools)
+  expect room_to_tap(tab) is not none
+  for (parts, panel) in [
+    (".tally li, .share, .scale, .map", caption),
+    (".notes > *", notes),
+    (".speed, .mix, .tools > *", tools),
+  ] {
+    expect tab.bounding_boxes(css(parts)).all(part => is_inside(part, panel))
+  }
+
+  row = tab.bounding_box(css("tr:has([aria-label='Reading {number}'][aria-current=true])"))
+  heading = tab.bounding_boxes(css(".readings thead th"))[0]
+  expect is_within(row, tab.bounding_box(css(".readings"))) and is_inside(row, notes)
+  expect row.y > heading.y + heading.height - 0.9
+    and not tab.overflows_horizontally(css(".readings"))
+}
+
+test "on the smallest phone, either way up, three taps leave the third reading in sight" {
+  set_time_limit(480s)
+  (width, height) = each((320, 568), (568, 320))
+  tab = open_phone()
+  tab.resize(width, height)
+  tab.tap("Measure")
+  for _ in 0..3 {
+    pass_unseen(tab, 0ms)
+    (x, y) = room_to_tap(tab) else panic("there's no strip to tap")
+    tab.finger_down(css("canvas"), x, y)
+    tab.finger_up()
+  }
+
+  expect_in_sight(tab, 3)
+}
+
+test "the refusal of a 51st reading leaves the 50th in sight" {
+  set_time_limit(480s)
+  tab = open_page()
+  tab.resize(1280, 720)
+  pass_unseen(tab, 0ms)
+  tab.press("r")
+  for _ in 0..50 { tab.press("t") }
+  expect_in_sight(tab, 50)
+  tab.press("t")
+  expect status(tab).starts_with("Refused: the notebook is full")
+  expect_in_sight(tab, 50)
+}
