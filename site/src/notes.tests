@@ -1,3 +1,4 @@
+import random
 import shading { vec2 }
 import test_tabs { BoundingBox, BrowserTab, TestColor, becomes_true, css }
 import ./camera { Camera }
@@ -253,6 +254,12 @@ test "a reading outlasts its strip, and the oldest row can still be measured" {
 
   for label in ["Measure", "Reading 1"] { tab.click(label) }
   expect status(tab) == "The strip under reading 1 is forgotten."
+  for (width, height) in [(320, 568), (568, 320), (701, 700), (800, 512)] {
+    tab.resize(width, height)
+    tab.click("Reading 1")
+    expect_in_sight(tab, 1)
+  }
+
   tab.press("pageup")
   tab.click("Show all")
   pass_unseen(tab, 2s)
@@ -491,4 +498,47 @@ test "the refusal of a 51st reading leaves the 50th in sight" {
   tab.press("t")
   expect status(tab).starts_with("Refused: the notebook is full")
   expect_in_sight(tab, 50)
+}
+
+// The smallest windows, those on either side of where the layout changes, and some others.
+fn windows_to_try() -> List<(Int, Int)> {
+  var windows: List<(Int, Int)> = [
+    (320, 568), (568, 320), (320, 700), (389, 568), (390, 600), (390, 700), (568, 568), (569, 568),
+    (568, 480), (568, 481), (601, 320), (601, 481), (601, 600), (701, 700), (881, 320), (881, 481),
+    (881, 600), (1280, 699), (1280, 700),
+  ]
+  var rng = random.new(1)
+  for _ in 0..6 {
+    (long, short) = (rng.between(568, 1100), rng.between(320, 760))
+    windows.extend([(long, short), (short, long)])
+  }
+
+  windows
+}
+
+test "in any window, a reading is in sight when it's taken or chosen, and after a refusal" {
+  set_time_limit(1800s)
+  tab = if each(true, false) { open_phone() } else { open_page() }
+  pass_unseen(tab, 0ms)
+
+  // The tint's key makes the caption as tall as it gets.
+  for key in ["l", "l", "r", "home"] { tab.press(key) }
+  for _ in 0..8 { tab.press("t") }
+  for index, (width, height) in windows_to_try() {
+    tab.resize(width, height)
+    for key in ["home", "t"] { tab.press(key) }
+    expect_in_sight(tab, 9 + index)
+
+    tab.click("Reading 4")
+    expect_in_sight(tab, 4)
+
+    // A line that ends where it began crosses no edges, which gets the longest refusal.
+    (x, y) = room_to_tap(tab) else panic("there's no strip to tap")
+    tab.press("end")
+    hold_pointer(tab, x, y)
+    for moved in [20.0, 0.0] { tab.point_at(css("canvas"), x + moved, y) }
+    tab.pointer_up()
+    expect status(tab).starts_with("Refused")
+    expect_in_sight(tab, 4)
+  }
 }
