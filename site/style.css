@@ -26,7 +26,7 @@ main { position: fixed; inset: 14px; display: grid; grid-template: auto minmax(0
 .caption { width: 22rem; padding: 10px 16px 12px; pointer-events: none; }
 .caption h1 { margin: 0; font: 500 1.35rem/1.4 Georgia, "Times New Roman", serif; }
 .hint, .waiting { margin: 0 0 6px; font-size: 0.82rem; color: var(--muted-foreground); }
-.tally { display: flex; gap: 1rem; margin: 0; padding: 0; list-style: none; font-size: 0.82rem; font-variant-numeric: tabular-nums; }
+.tally { display: flex; flex-wrap: wrap; gap: 0 1rem; margin: 0; padding: 0; list-style: none; font-size: 0.82rem; font-variant-numeric: tabular-nums; }
 .tally li { display: flex; align-items: center; gap: 6px; margin: 0; }
 .forks::before, .endings::before { content: ""; width: 11px; height: 11px; border: 2px solid; }
 .forks::before { border-radius: 50%; color: #27f3ce; }
@@ -68,26 +68,32 @@ main { position: fixed; inset: 14px; display: grid; grid-template: auto minmax(0
 .sliders input { width: 9rem; height: 24px; margin: 0 0 0 auto; }
 .sliders .number { width: 2.3em; }
 
-.notes { display: flex; flex-direction: column; gap: 6px; width: min(22rem, 50vw - 30px); max-height: 100%; padding: 8px 10px; font-size: 0.82rem; }
+.notes { display: flex; flex-direction: column; gap: 6px; width: clamp(16.5rem, 50vw - 30px, 22rem); max-height: 100%; padding: 8px 10px; font-size: 0.82rem; }
 .notes p { margin: 0; }
 .notes header { display: flex; align-items: center; }
 .notes header > :first-child { flex: 1; }
 .notes [role="tab"] { min-height: 0; height: 2rem; padding-block: 0; }
 .notes [role="tabpanel"] { display: flex; flex-direction: column; min-height: 0; margin: 0; padding: 0; overflow: auto; }
 .notes h2 { margin: 0; font: 500 1.05rem/1.4 Georgia, "Times New Roman", serif; }
-.readings { min-height: 0; overflow: auto; font-variant-numeric: tabular-nums; }
+
+/* The headings stay in place, and may take three lines, so a row is scrolled to below them. */
+.readings { min-height: 0; overflow: auto; scroll-padding-top: 2.75rem; font-variant-numeric: tabular-nums; }
+[role="tabpanel"] .readings { --edge: 0px; }
 .readings :is(th, td) { height: auto; padding: 1px 3px; font-size: 0.8rem; }
 .readings thead th { white-space: normal; vertical-align: top; font-size: 0.7rem; line-height: 1.2; }
 .readings tr:has(small) > * { padding-bottom: 1.1rem; }
-.readings .row-link { scroll-margin: 2.5rem 0 1.5rem; }
 .readings small { position: absolute; bottom: 2px; left: 8px; white-space: nowrap; color: var(--muted-foreground); }
 
 /* An empty table's usual icon and padding would push its words out of sight. */
 .readings > div:has(> strong) { min-height: 0; padding: 8px; }
 .readings > div:has(> strong) > svg { display: none; }
 
-.plot { display: flex; flex-direction: column; flex: none; margin: 0; }
-[role="tabpanel"] .plot { flex: initial; min-height: 150px; }
+/* Above the plot, the table gives way first, but keeps room for its headings and its tallest row. */
+.notes > .readings { flex: none; }
+.notes > .readings:has(tr + tr) { flex-shrink: 10000; min-height: 6.5rem; }
+
+.plot { display: flex; flex-direction: column; min-height: 0; margin: 0; }
+[role="tabpanel"] .plot { min-height: 150px; }
 .plot > svg { display: block; width: 100%; height: 170px; min-height: 0; }
 .plot text { font-size: 12px; text-anchor: middle; fill: var(--foreground); }
 .plot .spacings text { text-anchor: end; }
@@ -111,13 +117,8 @@ main { position: fixed; inset: 14px; display: grid; grid-template: auto minmax(0
 
 /* The notebook keeps to the lower half, which leaves the front and the view's middle clear. */
 @media (orientation: portrait) {
-  main { grid-template-rows: calc(50% + 16px) minmax(0, 1fr) auto; }
+  main { grid-template-rows: var(--upper-half, calc(50% + 16px)) minmax(0, 1fr) auto; }
   .notes { align-self: end; justify-self: center; width: min(26rem, 100%); }
-}
-
-@media (orientation: landscape) and (max-height: 480px) {
-  .caption { grid-area: 1 / 1; }
-  .notes { grid-area: 1 / 1 / 3; justify-self: end; }
 }
 
 @media (max-width: 880px) {
@@ -132,4 +133,40 @@ main { position: fixed; inset: 14px; display: grid; grid-template: auto minmax(0
   .hint, .waiting { margin-bottom: 2px; }
   .tools { gap: 2px 4px; padding-block: 3px; }
   .ledger table { font-size: 0.72rem; }
+}
+
+/* The toolbar needs at most two rows on the narrowest phones, whichever way up they are. */
+@media (max-width: 389px), (max-width: 880px) and (max-height: 359px) {
+  main { inset: 8px; }
+  .tools { gap: 2px; padding: 3px; }
+  .tools button { --control-height: 2.25rem; }
+  .segmented > * { padding-inline: 0.4em; font-size: 0.8rem; }
+  .sliders label { gap: 4px; }
+  .sliders input { width: 5rem; }
+}
+
+/* A small window gets a tighter notebook, which has room for a refusal and a whole row. */
+@media (max-width: 389px), (max-height: 599px), (max-width: 880px) and (max-height: 699px) {
+  main { --upper-half: calc(50% + 4px); }
+  .notes { gap: 2px; padding: 3px 4px 6px; font-size: 0.75rem; line-height: 1.25; }
+  .notes button { --control-height: 1.75rem; }
+  .notes [role="tab"] { height: 1.75rem; }
+  .readings { scroll-padding-top: 2.5rem; scrollbar-width: thin; }
+  .readings :is(th, td) { width: auto; padding: 0 2px; font-size: 0.75rem; }
+  .readings thead th { font-size: 0.625rem; }
+  .readings tr:has(small) > * { padding-block: 0 0.75rem; }
+  .readings small { bottom: 0; }
+}
+
+/* The title and the hint give way to the notebook. */
+@media (max-height: 519px), (max-width: 880px) and (max-height: 599px) {
+  .caption:has(~ .notes) { padding: 6px 10px; line-height: 1.25; }
+  .caption:has(~ .notes) :is(h1, .hint) { position: absolute; clip-path: inset(50%); }
+}
+
+/* In a low window the notebook is beside the caption, and each keeps to its own half. */
+@media (orientation: landscape) and (max-height: 480px) {
+  .caption { grid-area: 1 / 1; }
+  .notes { grid-area: 1 / 1 / 3; justify-self: end; }
+  .notes, .caption:has(~ .notes) { width: min(22rem, 50% - 12px); }
 }

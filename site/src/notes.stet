@@ -100,7 +100,7 @@ view Readings() {
   })
 
   task show_chosen {
-    restart on survey.chosen
+    restart on survey.showings
 
     number = survey.chosen else return
     await next_draw()
@@ -114,12 +114,21 @@ view Readings() {
     empty="No readings yet."
     cards={false}
   >
-    view cell(row, field) {
-      match field {
-        "number" => <Number row={row}/>
-        "actions" => <DeleteButton number={row.number}/>
-        else => "{@table.cell_text(row, field)}"
-      }
+    view row(index, shown) {
+      <data_table.TableRow
+        id="reading-{shown.record.number}"
+        table={@table}
+        index={index}
+        row={shown}
+      >
+        view cell(row, field) {
+          match field {
+            "number" => <Number row={row}/>
+            "actions" => <DeleteButton number={row.number}/>
+            else => "{@table.cell_text(row, field)}"
+          }
+        }
+      </data_table.TableRow>
     }
   </data_table.Table>
 }
@@ -131,7 +140,6 @@ fn figure_column(field: Str, label: Str) -> data_table.Column {
 // The button covers its whole row.
 view Number(row: Row) {
   <button
-    id="reading-{row.number}"
     class="plain row-link"
     aria-label="Reading {row.number}"
     aria-current={survey.chosen == row.number}

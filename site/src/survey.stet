@@ -114,6 +114,10 @@ pub live forgotten =
 // The number of the reading that was last taken or chosen.
 pub var chosen: Int? = none
 
+// How many times the chosen reading has had to be brought into sight. A refusal counts, since its
+// words take room from the table.
+pub var showings = 0
+
 // What came of the last thing that was done.
 pub var remark = ""
 pub var was_refused = false
@@ -137,12 +141,14 @@ fn write_down(line: Line, reading: gauge.Reading) {
   )
   shown = Figures.of(reading)
   @chosen = number
+  @showings += 1
   say("Reading {number}: {shown.edges} edges in {shown.length} µm.")
 }
 
 pub fn choose(number: Int) {
   entry = @book.entries.first_where(entry => entry.number == number) else return
   @chosen = number
+  @showings += 1
   now = in_sight() else return
   if @forgotten.has(number) { return say("The strip under reading {number} is forgotten.") }
   @middle = now.place_of(entry.line.middle())
@@ -163,4 +169,5 @@ fn say(sentence: Str) {
 fn refuse(reason: Str) {
   @remark = "Refused: {reason}."
   @was_refused = true
+  @showings += 1
 }
