@@ -23,13 +23,14 @@ COMPARE = """async (...pictures) => {
 }"""
 
 
-def contrast_of(tab, selector):
-    """How much hiding the first match changes what's on the screen there."""
-    box = tab.box(selector)
+def contrast_of(tab, part):
+    """How much hiding a part, and not what's inside it, changes the screen there."""
+    box = tab.run(f"{part}.getBoundingClientRect().toJSON()")
     clip = dict(x=box["x"] - 2, y=box["y"] - 2, width=box["width"] + 4, height=box["height"] + 4, scale=1)
+    tab.run(f"for (const inside of {part}.querySelectorAll('div')) inside.style.visibility = 'visible'")
     pictures = []
     for visibility in ["hidden", ""]:
-        tab.run(f"document.querySelector({selector!r}).style.visibility = {visibility!r}")
+        tab.run(f"{part}.style.visibility = {visibility!r}")
         pictures.append(tab.call("Page.captureScreenshot", clip=clip)["data"])
     return tab.run(f"({COMPARE})(...{pictures!r})")
 
@@ -43,17 +44,8 @@ def take_two_readings(tab):
     assert len(tab.texts(".plot line.fit")) == 1, tab.texts(".notes")
 
 
-PARTS = [
-    ".plot .speeds line",
-    ".plot .speeds text",
-    ".plot .spacings line",
-    ".plot .spacings text",
-    ".plot > svg > text",
-    ".plot circle",
-    ".plot circle.chosen",
-    ".plot line.fit",
-    ".plot line.theory",
-]
+# The browser recolors words by itself. These are the parts that are drawn.
+PARTS = ".glass :is(svg:not(.plot svg), .plot svg *:not(svg, g), span:empty, .map, .map div)"
 
 with open_tab() as tab:
     tab.resize(1280, 720)
@@ -68,7 +60,9 @@ with open_tab() as tab:
         features = {"forced-colors": "active", "prefers-color-scheme": theme}
         tab.call("Emulation.setEmulatedMedia", features=[{"name": n, "value": v} for n, v in features.items()])
         tab.pass_frames(30)
-        for part in PARTS:
+        for index in range(len(tab.texts(PARTS))):
+            part = f"document.querySelectorAll({PARTS!r})[{index}]"
             if (contrast := contrast_of(tab, part)) < LEAST_CONTRAST:
-                faint.append(f"{part} is {contrast:.1f}:1 in the {theme} theme")
+                name = tab.run(f"{part}.localName + ' in .' + {part}.closest('[class]').classList")
+                faint.append(f"{name} is {contrast:.1f}:1 in the {theme} theme")
     assert not faint, "\n".join(faint)
