@@ -170,3 +170,13 @@ main { position: fixed; inset: 14px; display: grid; grid-template: auto minmax(0
   .notes { grid-area: 1 / 1 / 3; justify-self: end; }
   .notes, .caption:has(~ .notes) { width: min(22rem, 50% - 12px); }
 }
+
+/* A high-contrast theme recolors the panels but not a drawing, and takes gradients away. */
+@media (forced-colors: active) {
+  .plot text { fill: CanvasText; }
+  .plot g line { stroke: color-mix(in srgb, CanvasText 60%, Canvas); }
+  .plot :is(line.fit, line.theory) { stroke: CanvasText; }
+  .plot circle { fill: CanvasText; stroke: Canvas; }
+  .plot circle.chosen { fill: Highlight; stroke: Highlight; stroke-width: 4; }
+  .tints span, .map { forced-color-adjust: none; outline: 1px solid CanvasText; }
+}
