@@ -110,12 +110,17 @@ spec fn looks_alike(tip: Tip, melt: Melt, front: Front, melt_2: Melt, front_2: F
   }
 }
 
-// Nothing matters to a tip's hunger, or to how long it has been thin, but the liquid and the front
-// in the lanes that it touches.
-pub proof fn feeding_is_local(tip: Tip, melt: Melt, front: Front, melt_2: Melt, front_2: Front) {
+// Nothing matters to a tip's hunger but the liquid and the front in the lanes that it touches.
+pub proof fn hunger_is_local(tip: Tip, melt: Melt, front: Front, melt_2: Melt, front_2: Front) {
   require looks_alike(tip, melt, front, melt_2, front_2)
   require tip.bottom() <= span
   claim identical(tip.next_hunger(melt, front), tip.next_hunger(melt_2, front_2))
+}
+
+// The same goes for how long it has been thin.
+pub proof fn thinness_is_local(tip: Tip, melt: Melt, front: Front, melt_2: Melt, front_2: Front) {
+  require looks_alike(tip, melt, front, melt_2, front_2)
+  require tip.bottom() <= span
   claim tip.next_thin_for(front) == tip.next_thin_for(front_2)
 }
 
