@@ -1,36 +1,21 @@
 import shading { vec2 }
-import test_tabs { BrowserTab, TestColor, css, becomes_true, open_blank_tab, open_tab, wait }
+import test_tabs { BrowserTab, TestColor, becomes_true, css, wait }
 import ./camera { Camera }
 import ./casting { Casting, Mark }
 import ./front { Hand, slowest_pull }
 import ./mold
-import ./png { Picture }
+import ./seeds { Seeds }
 import ./tips
-import ./twin { KnownSeed, color, hold_pointer, ledger_column, open_page, pass_time, visit_page }
+import ./test_helpers/driving { KnownSeed, hold_pointer, open_page, open_without_gpu, pass_time }
+import ./test_helpers/pixels {
+  color, colors_down, is_bare_mold, is_copper_not_silver, is_ending_mark, is_fork_mark, is_melt,
+  is_plume_of_copper, is_plume_of_silver, shows_hand, shows_melt, shows_stripes,
+}
+import ./test_helpers/png { Picture }
+import ./test_helpers/readouts { caption_says_she_is_at_work, ledger_column, tally_of }
+import ./test_helpers/twin
 
 with test_tabs, Seeds = KnownSeed {}
-
-// The colors down a short line, which crosses two or three stripes.
-fn colors_down(tab: BrowserTab, x: Int, y: Int) -> List<TestColor> {
-  List.filled_by(12, k => color(tab, x, y + 2 * k))
-}
-
-fn is_silver(seen: TestColor) -> Bool { seen.g > 130 and (Int(seen.r) - seen.b).abs() < 45 }
-
-fn is_copper(seen: TestColor) -> Bool { Int(seen.r) > Int(seen.b) + 50 and 25 < seen.g < 140 }
-
-fn is_blue(seen: TestColor) -> Bool { seen.b > 190 and seen.b > seen.r }
-
-fn is_gold(seen: TestColor) -> Bool { seen.r > 220 and seen.g > 120 and seen.b < 90 }
-
-fn shows_stripes(tab: BrowserTab, x: Int, y: Int) -> Bool {
-  colors = colors_down(tab, x, y)
-  colors.count(is_silver) >= 2 and colors.count(is_copper) >= 2
-}
-
-fn is_melt(seen: TestColor) -> Bool { seen.r > 60 and Int(seen.r) > 2 * Int(seen.b) }
-
-fn shows_melt(tab: BrowserTab, x: Int, y: Int) -> Bool { colors_down(tab, x, y).all(is_melt) }
 
 test "the page opens on stripes of both solids, with the melt ahead of them" {
   set_time_limit(480s)
@@ -50,7 +35,7 @@ test "holding the pointer in the melt bends the front out to it" {
 
   // These are where the melt would be, if the front were straight.
   spots = twin.spots_among(cast, 400, k => (100 + k % 40, cast.front.furnace + F64(k / 40)))
-  expect spots.all(spot => twin.looks_copper(spot.color(tab, cast)) == spot.is_copper)
+  expect spots.all(spot => is_copper_not_silver(spot.color(tab, cast)) == spot.is_copper)
 }
 
 test "the keyboard alone can bend the front, and let go of it" {
@@ -88,7 +73,7 @@ test "each tip glows, and has a plume of the ingredient that it rejects" {
     // A plume is faint where the neighbors have taken up most of it.
     if cast.melt.excess_copper(lane, 1).abs() < 0.06 { continue }
     plume = color(tab, x + 3, lane)
-    expect if is_of_copper { is_blue(plume) } else { is_gold(plume) }
+    expect if is_of_copper { is_plume_of_silver(plume) } else { is_plume_of_copper(plume) }
     plumes.push(tip.stripe.solid)
   }
 
@@ -207,10 +192,6 @@ test "the picture is of the frozen cells, and they look the same after the strip
   expect changes.sum() <= changes.size
 }
 
-fn is_teal(seen: TestColor) -> Bool { seen.g > 200 and seen.r < 120 }
-
-fn is_pink(seen: TestColor) -> Bool { seen.r > 200 and seen.g < 110 and seen.b > 140 }
-
 // Looks leftward along a row, and returns the first x that has a certain color.
 fn find_along(tab: BrowserTab, x: Int, y: Int, is_wanted: fn(TestColor) -> Bool) -> Int? {
   List.filled_by(60, k => x - k).first_where(at => is_wanted(color(tab, at, y)))
@@ -230,13 +211,13 @@ test "the hand leaves a trail of forks or of endings, which can be marked" {
   tab.press("p")
   tab.press("m")
   pass_time(tab, 100ms)
-  x = find_along(tab, hand_x - 40, 256, seen => is_teal(seen) or is_pink(seen))
+  x = find_along(tab, hand_x - 40, 256, seen => is_fork_mark(seen) or is_ending_mark(seen))
     else panic("no mark")
-  expect is_teal(color(tab, x, 256)) == is_ahead
+  expect is_fork_mark(color(tab, x, 256)) == is_ahead
 
   tab.click("Mark the forks and endings")
   pass_time(tab, 100ms)
-  expect not is_teal(color(tab, x, 256)) and not is_pink(color(tab, x, 256))
+  expect not is_fork_mark(color(tab, x, 256)) and not is_ending_mark(color(tab, x, 256))
 }
 
 test "each mark is drawn around its own fork or ending" {
@@ -252,7 +233,7 @@ test "each mark is drawn around its own fork or ending" {
     radius = if mark.fate == :splits { 6.5 } else { 5.5 }
     for (along, across) in [(-radius, 0.0), (radius, 0.0), (0.0, -radius), (0.0, radius)] {
       seen = color(tab, twin.x_of(cast, mark.column + along), (mark.y + across).to_int_clamped())
-      expect if mark.fate == :splits { is_teal(seen) } else { is_pink(seen) }
+      expect if mark.fate == :splits { is_fork_mark(seen) } else { is_ending_mark(seen) }
     }
   }
 }
@@ -302,8 +283,6 @@ fn ridge_colors(tab: BrowserTab, cast: Casting, is_wanted: fn(F64) -> Bool) -> L
   ridges.map(spot => spot.color(tab, cast))
 }
 
-fn is_bare_mold(seen: TestColor) -> Bool { seen.r < 70 and (Int(seen.r) - seen.b).abs() < 10 }
-
 test "from far away the whole strip shows, and a long one wraps into rows" {
   set_time_limit(480s)
   tab = open_page()
@@ -317,12 +296,6 @@ test "from far away the whole strip shows, and a long one wraps into rows" {
   tab.scroll_by(css("canvas"), 0.0, 3000.0)
   pass_time(tab, 1s)
   expect shows_stripes(tab, 700, 100) and shows_melt(tab, 790, 400)
-}
-
-// The hand has a white dot at its middle.
-fn shows_hand(tab: BrowserTab, x: Int, y: Int) -> Bool {
-  seen = color(tab, x, y)
-  min(seen.r, min(seen.g, seen.b)) > 250
 }
 
 test "from far away, a drag that strays over the wall leaves the hand at that wall" {
@@ -395,20 +368,14 @@ fn count_edges(tab: BrowserTab) -> Int {
 
 test "a pinch zooms in, without bending the front" {
   set_time_limit(480s)
-  tab = open_blank_tab()
-  tab.add_touch_screen()
-  visit_page(tab)
+  tab = open_page(has_touch_screen: true)
   usual = count_edges(tab)
   tab.finger_down(css("canvas"), 380.0, 300.0)
   tab.finger_down(css("canvas"), 420.0, 300.0, finger: 2)
   tab.finger_move(css("canvas"), 780.0, 300.0, finger: 2)
   pass_time(tab, 1s)
-  expect tab.is_disabled("Zoom in") and is_student_working(tab)
+  expect tab.is_disabled("Zoom in") and caption_says_she_is_at_work(tab)
   expect 0 < 2 * count_edges(tab) < usual
-}
-
-fn tally_of(tab: BrowserTab) -> List<Int> {
-  tab.texts(css(".tally li")).map(text => text.cut(' ').0.to_int() else panic("it has no count"))
 }
 
 test "the slider's speed sets how many stripes there are, and the caption counts them" {
@@ -472,7 +439,8 @@ fn expect_whole_strip(picture: Picture, cast: Casting) {
   for spot in at_start + all_along {
     x = (F64(spot.column) + 0.5 - start) / length * F64(picture.width)
     y = (F64(spot.lane) + 0.5) / 512.0 * F64(picture.height)
-    expect twin.looks_copper(picture.at(x.to_int_clamped(), y.to_int_clamped())) == spot.is_copper
+    expect is_copper_not_silver(picture.at(x.to_int_clamped(), y.to_int_clamped()))
+      == spot.is_copper
   }
 
   for y in 0..picture.height { expect is_melt(picture.at(picture.width - 1, y)) }
@@ -492,76 +460,65 @@ test "a pause holds the picture still" {
   expect colors_down(tab, 300, 300) != still
 }
 
-fn is_student_working(tab: BrowserTab) -> Bool {
-  tab.is_visible("A student is at work. Press and drag to take over.")
-}
-
 test "the student steps aside for 20 seconds after a bend, or for good if she's sent home" {
   set_time_limit(480s)
-  tab = open_tab("/")
-  expect is_student_working(tab)
+  tab = open_without_gpu()
+  expect caption_says_she_is_at_work(tab)
   for key in ["shift+right", "escape"] { tab.press(key) }
   wait(19s)
-  expect not is_student_working(tab)
+  expect not caption_says_she_is_at_work(tab)
   wait(2s)
-  expect is_student_working(tab)
+  expect caption_says_she_is_at_work(tab)
 
   tab.click("Let the student work")
   wait(30s)
-  expect not is_student_working(tab)
+  expect not caption_says_she_is_at_work(tab)
   tab.press("s")
-  expect is_student_working(tab)
+  expect caption_says_she_is_at_work(tab)
 
   tab.press("left")
   wait(30s)
-  expect tab.texts(css(".speed .number")) == ["0.9×"] and not is_student_working(tab)
+  expect tab.texts(css(".speed .number")) == ["0.9×"] and not caption_says_she_is_at_work(tab)
 }
 
 test "the keys' hand keeps the student away until it's let go, or she's called back" {
   set_time_limit(480s)
-  tab = open_tab("/")
+  tab = open_without_gpu()
   tab.press("shift+right")
   wait(30s)
   expect tab.is_visible("Shift and an arrow moves the hand. Escape lets go.")
   tab.press("escape")
   wait(19s)
-  expect not is_student_working(tab)
+  expect not caption_says_she_is_at_work(tab)
   wait(2s)
-  expect is_student_working(tab)
+  expect caption_says_she_is_at_work(tab)
 
   tab.press("shift+left")
-  expect not is_student_working(tab)
+  expect not caption_says_she_is_at_work(tab)
   tab.press("s")
-  expect is_student_working(tab)
-}
-
-fn open_touch_screen() -> BrowserTab {
-  tab = open_blank_tab()
-  tab.add_touch_screen()
-  tab.visit("/")
-  tab
+  expect caption_says_she_is_at_work(tab)
 }
 
 test "a second finger doesn't hand the front to the student while the first is bending it" {
   set_time_limit(480s)
-  tab = open_touch_screen()
+  tab = open_without_gpu(has_touch_screen: true)
   tab.finger_down(css("canvas"), 700.0, 300.0)
   wait(5s)
   tab.finger_down(css("canvas"), 420.0, 300.0, finger: 2)
   wait(1s)
-  expect not is_student_working(tab)
+  expect not caption_says_she_is_at_work(tab)
 }
 
 type Parting = lift | cancel | second_finger | both_lift
 
 test "however long a hold is, and however it ends, the student waits for 20 seconds after it" {
   set_time_limit(480s)
-  tab = open_touch_screen()
+  tab = open_without_gpu(has_touch_screen: true)
   for held in [1s, 30s] {
     for parting in Parting.all {
       tab.finger_down(css("canvas"), 700.0, 300.0)
       wait(held)
-      expect not is_student_working(tab)
+      expect not caption_says_she_is_at_work(tab)
       match parting {
         :lift => tab.finger_up()
         :cancel => tab.cancel_touch()
@@ -574,16 +531,16 @@ test "however long a hold is, and however it ends, the student waits for 20 seco
       }
 
       wait(19s)
-      expect not is_student_working(tab)
+      expect not caption_says_she_is_at_work(tab)
       wait(2s)
-      expect is_student_working(tab)
+      expect caption_says_she_is_at_work(tab)
       if parting == :second_finger { tab.cancel_touch() }
     }
   }
 }
 
 test "a browser without a GPU is told so" {
-  tab = open_tab("/")
+  tab = open_without_gpu()
   wait(100ms)
   expect tab.is_visible("This page needs WebGPU.")
 }

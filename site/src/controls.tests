@@ -1,8 +1,14 @@
 import random
-import test_tabs { BrowserTab, css, open_blank_tab, open_tab, wait }
+import test_tabs { BrowserTab, css, wait }
 import ./front
 import ./seeds { Seeds }
-import ./twin { KnownSeed, open_page, pass_time, pass_unseen }
+import ./test_helpers/driving {
+  KnownSeed, hold_pointer, open_page, open_without_gpu, pass_time, pass_unseen,
+}
+import ./test_helpers/readouts {
+  caption_says_she_will_be_back, her_button_is_on, ledger_column, whole_number_in,
+}
+import ./test_helpers/twin
 
 with test_tabs, Seeds = KnownSeed {}
 
@@ -10,16 +16,12 @@ fn expect_mix(tab: BrowserTab, percent: Int) {
   expect tab.value("Mix") == "{percent}" and tab.texts(css(".mix .number")) == ["{percent}%"]
 }
 
-fn is_at_work(tab: BrowserTab) -> Bool {
-  tab.attribute("Let the student work", "aria-pressed") == "true"
-}
-
 test "the student works on through a change of mix, which outlasts the GPU but not a reload" {
   set_time_limit(960s)
   tab = open_page()
   expect_mix(tab, 50)
   tab.type("Mix", "58")
-  always(() => is_at_work(tab), () => pass_unseen(tab, 60s))
+  always(() => her_button_is_on(tab), () => pass_unseen(tab, 60s))
   expect_mix(tab, 58)
 
   tab.lose_gpu(missing_for: 1s)
@@ -32,18 +34,18 @@ test "the student works on through a change of mix, which outlasts the GPU but n
 }
 
 test "moving Mix doesn't call the student back, or keep her waiting any longer" {
-  tab = open_tab("/")
+  tab = open_without_gpu()
   for key in ["shift+right", "escape"] { tab.press(key) }
   wait(19s)
   tab.type("Mix", "45")
-  expect not is_at_work(tab)
+  expect not her_button_is_on(tab)
   wait(2s)
-  expect is_at_work(tab)
+  expect her_button_is_on(tab)
 
   tab.press("s")
   tab.type("Mix", "55")
   wait(30s)
-  expect not is_at_work(tab)
+  expect not her_button_is_on(tab)
 }
 
 // The speed, the zoom and the place of the view, which the same keys set when Mix hasn't the focus.
@@ -69,7 +71,7 @@ test "the keys alone move Mix as far as its ends, and move nothing else" {
     expect_mix(tab, max(60 - step, 40))
   }
 
-  expect other_settings(tab) == before and not is_at_work(tab)
+  expect other_settings(tab) == before and not her_button_is_on(tab)
 
   // The other shortcuts still work.
   tab.press("r")
@@ -94,9 +96,7 @@ test "the keys alone move Mix as far as its ends, and move nothing else" {
 
 test "a mouse or a finger moves Mix, and doesn't disturb the student" {
   set_time_limit(480s)
-  tab = open_blank_tab()
-  tab.add_touch_screen()
-  tab.visit("/")
+  tab = open_without_gpu(has_touch_screen: true)
   box = tab.bounding_box("Mix")
   tab.point_at("Mix", box.width / 2.0, box.height / 2.0)
   tab.pointer_down()
@@ -107,7 +107,7 @@ test "a mouse or a finger moves Mix, and doesn't disturb the student" {
   tab.finger_down("Mix", 1.0, box.height / 2.0)
   tab.finger_up()
   expect_mix(tab, 40)
-  expect is_at_work(tab)
+  expect her_button_is_on(tab)
 }
 
 test "a mix that's chosen in a pause changes nothing until the casting goes on" {
@@ -124,25 +124,21 @@ test "a mix that's chosen in a pause changes nothing until the casting goes on" 
   twin.work_as_set(tab, edit cast, 2s, front.slowest_pull, none)
   tab.click("How it works")
   pass_unseen(tab, 0ms)
-  (silver, copper) = (twin.ledger_column(tab, 2), twin.ledger_column(tab, 3))
+  (silver, copper) = (ledger_column(tab, 2), ledger_column(tab, 3))
   expect silver[..3].sum() == silver[3] < copper[3] == copper[..3].sum()
   expect copper[3] == cast.melt.poured.copper
 }
 
 test "How it works explains the lever rule" {
-  tab = open_tab("/")
+  tab = open_without_gpu()
   tab.press("?")
   expect tab.has_text(css(".about"), "by the lever rule, the richer it is, the more of the solid")
 }
 
 // ## Who has Speed
 
-fn says_she_will_be_back(tab: BrowserTab) -> Bool {
-  tab.has_text(css(".caption"), "The student will be back")
-}
-
 fn bend(tab: BrowserTab, time: Duration) {
-  twin.hold_pointer(tab, 780.0, 120.0)
+  hold_pointer(tab, 780.0, 120.0)
   wait(time)
   tab.pointer_up()
 }
@@ -153,29 +149,27 @@ test "the student comes back after a bend, but not once Speed has been moved" {
   tab.set_gpu_drawing(false)
   bend(tab, 2s)
   wait(10s)
-  expect says_she_will_be_back(tab) and not is_at_work(tab)
+  expect caption_says_she_will_be_back(tab) and not her_button_is_on(tab)
   wait(11s)
-  expect is_at_work(tab) and not says_she_will_be_back(tab)
+  expect her_button_is_on(tab) and not caption_says_she_will_be_back(tab)
 
-  hers = tab.value("Speed").to_int() else panic("it isn't a number")
+  hers = whole_number_in(tab.value("Speed"))
   tab.press("left")
   expect tab.value("Speed") == "{hers - 5}"
   bend(tab, 2s)
   always(
-    () => tab.value("Speed") == "{hers - 5}" and not says_she_will_be_back(tab),
+    () => tab.value("Speed") == "{hers - 5}" and not caption_says_she_will_be_back(tab),
     () => wait(60s),
   )
   tab.click("Let the student work")
-  expect is_at_work(tab)
+  expect her_button_is_on(tab)
 }
 
 test "a mouse, a finger or a key on Speed sends the student home" {
   set_time_limit(480s)
-  tab = open_blank_tab()
-  tab.add_touch_screen()
-  tab.visit("/")
+  tab = open_without_gpu(has_touch_screen: true)
   for means in ["mouse", "finger", "key"] {
-    expect is_at_work(tab)
+    expect her_button_is_on(tab)
     match means {
       "mouse" => {
         tab.point_at("Speed", 30.0, 12.0)
@@ -190,13 +184,13 @@ test "a mouse, a finger or a key on Speed sends the student home" {
     }
 
     wait(60s)
-    expect not is_at_work(tab)
+    expect not her_button_is_on(tab)
     tab.press("s")
   }
 }
 
 test "How it works says that setting Speed sends the student home" {
-  tab = open_tab("/")
+  tab = open_without_gpu()
   tab.press("?")
   expect tab.has_text(css(".about"), "Setting Speed sends the student home")
 }
@@ -207,7 +201,7 @@ type Deed = faster | slide | bend | let_go | mix | pause | measure | button | sh
 // to open, so there are a few long runs and not many short ones.
 test "whatever is done, the student stays home until she's called, and the caption says if she'll be back" {
   set_time_limit(480s)
-  tab = open_tab("/")
+  tab = open_without_gpu()
   var is_home = false, is_held = false, is_measuring = false, seconds_to_wait = 0
   var rng = random.new(each(1, 2))
   for _ in 0..600 {
@@ -249,7 +243,7 @@ test "whatever is done, the student stays home until she's called, and the capti
     }
 
     is_away = is_held or seconds_to_wait > 0
-    expect is_at_work(tab) == (not is_home and not is_away)
-    expect says_she_will_be_back(tab) == (not is_home and is_away)
+    expect her_button_is_on(tab) == (not is_home and not is_away)
+    expect caption_says_she_will_be_back(tab) == (not is_home and is_away)
   }
 }

@@ -1,11 +1,7 @@
-import ./gauge { Point }
-
-pub fn reading_of(length: F64, edges: Size, speed: F64) -> Reading {
-  Reading { length, edges: List.filled(edges, Point { along: 0, across: 0 }), speed }
-}
+import ./test_helpers/made_up
 
 fn add_any(edit book: Notebook) -> Int? {
-  book.add(Line.wall_to_wall(0.0), reading_of(51.2, 77, 2.8235))
+  book.add(Line.wall_to_wall(0.0), made_up.reading(102.4 / 77.0, 2.8235, edges: 77))
 }
 
 test "numbers count from 1, and a deleted one isn't used again" {
@@ -26,11 +22,11 @@ test "a notebook refuses a 51st reading, until one is deleted" {
 }
 
 test "spacing² × speed is worked out before anything is rounded" {
-  readings = [reading_of(4.0, 4, 1.0), reading_of(3.0, 4, 2.0), reading_of(1.6, 4, 8.0)]
+  readings = [made_up.reading(2.0, 1.0), made_up.reading(1.5, 2.0), made_up.reading(0.8, 8.0)]
   expect readings.map(reading => Figures.of(reading).product) == ["4.00", "4.50", "5.12"]
 
   // 1.33² × 2.82 would be 4.99.
-  expect Figures.of(reading_of(2.668, 4, 2.824)).product == "5.03"
+  expect Figures.of(made_up.reading(1.334, 2.824)).product == "5.03"
 }
 
 test "the CSV has a header, and then each reading as it's shown" {
@@ -39,7 +35,7 @@ test "the CSV has a header, and then each reading as it's shown" {
   expect book.to_csv().lines() == [header]
 
   for _ in 0..2 { _ = add_any(edit book) }
-  _ = book.add(Line.wall_to_wall(0.0), reading_of(9.996, 20, 3.0))
+  _ = book.add(Line.wall_to_wall(0.0), made_up.reading(0.9996, 3.0, edges: 20))
   book.delete(2)
   expect book.to_csv().lines() == [header, "1,51.2,77,1.33,2.82", "3,10.0,20,1.00,3.00"]
 }

@@ -1,26 +1,18 @@
 import random
 import shading { vec2 }
-import test_tabs { BoundingBox, BrowserTab, TestColor, becomes_true, css }
+import test_tabs { BoundingBox, BrowserTab, becomes_true, css }
 import ./camera { Camera }
 import ./casting { Casting }
 import ./seeds { Seeds }
 import ./strip
-import ./twin { KnownSeed, color, hold_pointer, open_page, open_phone, pass_time, pass_unseen }
+import ./test_helpers/driving {
+  KnownSeed, click_at, drag, hold_pointer, open_page, open_phone, pass_time, pass_unseen,
+}
+import ./test_helpers/pixels { color, is_chosen_line, is_copper_not_silver, is_unchosen_line }
+import ./test_helpers/readouts { number_in, points_of, remark_of, rows_of }
+import ./test_helpers/twin
 
 with test_tabs, Seeds = KnownSeed {}
-
-fn status(tab: BrowserTab) -> Text {
-  pass_unseen(tab, 0ms)
-  tab.texts(css(".notes > [role=status]"))[0]
-}
-
-fn drag(tab: BrowserTab, from: (F64, F64), to: (F64, F64)) {
-  hold_pointer(tab, from.0, from.1)
-  tab.point_at(css("canvas"), to.0, to.1)
-  tab.pointer_up()
-}
-
-fn click_at(tab: BrowserTab, x: F64, y: F64) { drag(tab, (x, y), (x, y)) }
 
 // The lanes of a column whose solid isn't that of the lane before.
 fn edges_down(cast: Casting, column: Int) -> List<Int> {
@@ -40,10 +32,6 @@ fn wall_to_wall(number: Int, cast: Casting, column: Int) -> Text {
   "Reading {number}: {edges_down(cast, column).size} edges in 51.2 µm."
 }
 
-fn is_yellow(seen: TestColor) -> Bool { seen.r > 190 and seen.g > 170 and seen.b < 90 }
-
-fn is_blue(seen: TestColor) -> Bool { seen.b > 190 and seen.r < 120 }
-
 const off_strip = "Refused: part of that line is off the frozen, remembered strip."
 
 test "a click, a key and a drag each lay a line, which has a tick at each edge" {
@@ -54,27 +42,27 @@ test "a click, a key and a drag each lay a line, which has a tick at each edge" 
   tab.press("r")
   column = column_at(cast, 420.0)
   click_at(tab, 420.0, 300.0)
-  expect status(tab) == wall_to_wall(1, cast, column)
+  expect remark_of(tab) == wall_to_wall(1, cast, column)
 
   pass_time(tab, 0ms)
   (x, edges) = (twin.x_of(cast, F64(column) + 0.5), edges_down(cast, column))
   for y in 200..260 {
-    expect is_yellow(color(tab, x, y))
+    expect is_chosen_line(color(tab, x, y))
     if edges.has(y) {
-      expect [y - 1, y].any(lane => is_yellow(color(tab, x + 4, lane)))
+      expect [y - 1, y].any(lane => is_chosen_line(color(tab, x + 4, lane)))
     }
 
-    if edges.all(edge => (edge - y).abs() > 2) { expect not is_yellow(color(tab, x + 4, y)) }
+    if edges.all(edge => (edge - y).abs() > 2) { expect not is_chosen_line(color(tab, x + 4, y)) }
   }
 
   tab.press("t")
-  expect status(tab) == wall_to_wall(2, cast, column_at(cast, 400.0))
+  expect remark_of(tab) == wall_to_wall(2, cast, column_at(cast, 400.0))
 
   // This one runs right to the wall.
   drag(tab, (430.0, 160.0), (310.0, 0.0))
-  expect status(tab).starts_with("Reading 3: ") and status(tab).ends_with(" in 20.0 µm.")
+  expect remark_of(tab).starts_with("Reading 3: ") and remark_of(tab).ends_with(" in 20.0 µm.")
   pass_time(tab, 0ms)
-  expect is_yellow(color(tab, 370, 80)) and is_blue(color(tab, x, 300))
+  expect is_chosen_line(color(tab, 370, 80)) and is_unchosen_line(color(tab, x, 300))
 }
 
 test "a line that reaches the melt, or has few edges, is refused and uses up no number" {
@@ -87,13 +75,13 @@ test "a line that reaches the melt, or has few edges, is refused and uses up no 
 
   tab.click("Measure")
   click_at(tab, 690.0, 256.0)
-  expect status(tab) == off_strip
+  expect remark_of(tab) == off_strip
   drag(tab, (450.0, 250.0), (450.0, 258.0))
-  expect status(tab).starts_with("Refused: a line has to cross at least 4 edges, and that one")
+  expect remark_of(tab).starts_with("Refused: a line has to cross at least 4 edges, and that one")
   drag(tab, (450.0, 300.0), (780.0, 20.0))
-  expect status(tab) == off_strip
+  expect remark_of(tab) == off_strip
   drag(tab, (690.0, 226.0), (690.0, 286.0))
-  expect status(tab).starts_with("Reading 1: ")
+  expect remark_of(tab).starts_with("Reading 1: ")
 
   // The twin never felt those presses, and is checked against the page's ledger.
   tab.click("Measure")
@@ -106,10 +94,10 @@ test "on a phone, a tap lays a line from the left wall to the right one, and a p
   tab.tap("Measure")
   tab.finger_down(css("canvas"), 100.0, 400.0)
   tab.finger_up()
-  laid = status(tab)
+  laid = remark_of(tab)
   expect laid.starts_with("Reading 1: ") and laid.ends_with(" in 51.2 µm.")
   pass_time(tab, 0ms)
-  expect [0, 195, 389].all(x => [399, 400].any(y => is_yellow(color(tab, x, y))))
+  expect [0, 195, 389].all(x => [399, 400].any(y => is_chosen_line(color(tab, x, y))))
 
   for (first_up, last_up) in [(1, 2), (2, 1)] {
     tab.finger_down(css("canvas"), 100.0, 400.0)
@@ -121,36 +109,7 @@ test "on a phone, a tap lays a line from the left wall to the right one, and a p
 
   tab.finger_down(css("canvas"), 100.0, 400.0)
   tab.cancel_touch()
-  expect status(tab) == laid
-}
-
-// Each row's number and five figures.
-fn rows_of(tab: BrowserTab) -> List<List<Text>> {
-  pass_unseen(tab, 0ms)
-  cells = tab.texts(css(".readings tbody tr > :nth-child(-n+6)"))
-  List.filled_by(cells.size / 6, row => List.filled_by(6, column => cells[6 * row + column]))
-}
-
-fn number_in(text: Str) -> F64 { text.to_float() else panic("it isn't a number") }
-
-// Reads a pixel's value off an axis, by the lines and labels of its first two ticks.
-fn value_on(tab: BrowserTab, axis: Str, box: BoundingBox, middle: fn(BoundingBox) -> F64) -> F64 {
-  ticks = tab.bounding_boxes(css(".plot .{axis} line")).map(tick => middle(tick))
-  labels = tab.texts(css(".plot .{axis} text")).map(label => number_in(label))
-  labels[0] * (labels[1] / labels[0]).pow((middle(box) - ticks[0]) / (ticks[1] - ticks[0]))
-}
-
-// The speed and spacing at the middle of each of the plot's points.
-fn points_of(tab: BrowserTab) -> List<(F64, F64)> {
-  tab.click("Plot")
-  var points = List<(F64, F64)>()
-  for dot in tab.bounding_boxes(css(".plot circle")) {
-    speed = value_on(tab, "speeds", dot, box => box.x + box.width / 2.0)
-    points.push((speed, value_on(tab, "spacings", dot, box => box.y + box.height / 2.0)))
-  }
-
-  tab.click("Table")
-  points
+  expect remark_of(tab) == laid
 }
 
 fn expect_plot_of_three(tab: BrowserTab) {
@@ -202,7 +161,7 @@ test "three speeds give three readings, which can be plotted, found again, repea
   twin.work_by_hand(tab, edit cast, 10s, speed: 100)
   for label in ["Measure", "Reading 1", "Zoom in", "Zoom in", "Ink"] { tab.click(label) }
   pass_time(tab, 2s)
-  expect tab.is_disabled("Zoom in") and is_yellow(color(tab, 400, 100))
+  expect tab.is_disabled("Zoom in") and is_chosen_line(color(tab, 400, 100))
   click_at(tab, 401.0, 100.0)
   rows = rows_of(tab)
   expect rows[3][0] == "4" and rows[3][1..] == rows[0][1..]
@@ -253,7 +212,7 @@ test "a reading outlasts its strip, and the oldest row can still be measured" {
   expect points_of(tab) == point
 
   for label in ["Measure", "Reading 1"] { tab.click(label) }
-  expect status(tab) == "The strip under reading 1 is forgotten."
+  expect remark_of(tab) == "The strip under reading 1 is forgotten."
   for (width, height) in [(320, 568), (568, 320), (701, 700), (800, 512)] {
     tab.resize(width, height)
     tab.click("Reading 1")
@@ -268,9 +227,9 @@ test "a reading outlasts its strip, and the oldest row can still be measured" {
   (x, y) = (F64(max(start.x + 10, 700).round()), F64(start.y.round()))
   click_at(tab, x, y)
   column = cast.strip.oldest_whole_column() + ((F32(x) - start.x) * lens.pixel).to_int_clamped()
-  expect status(tab) == wall_to_wall(2, cast, column)
+  expect remark_of(tab) == wall_to_wall(2, cast, column)
   pass_time(tab, 0ms)
-  expect [x - 1.0, x].any(at => is_yellow(color(tab, at.to_int_clamped(), y.to_int_clamped())))
+  expect [x - 1.0, x].any(at => is_chosen_line(color(tab, at.to_int_clamped(), y.to_int_clamped())))
 
   tab.click("Reading 2")
   for _ in 0..5 { tab.press("up") }
@@ -286,16 +245,16 @@ test "the notebook holds 50 readings, and outlasts losing the GPU but not a relo
   tab.press("r")
   tab.press("shift+left")
   for _ in 0..51 { tab.press("t") }
-  expect status(tab) == "Refused: the notebook is full, with 50 readings. Delete one first."
+  expect remark_of(tab) == "Refused: the notebook is full, with 50 readings. Delete one first."
   rows = rows_of(tab)
   expect rows.size == 50
 
   tab.lose_gpu(missing_for: 1s)
   tab.click("Delete reading 50")
   pass_time(tab, 3s)
-  expect rows_of(tab) == rows[..49] and [399, 400].any(x => is_blue(color(tab, x, 100)))
+  expect rows_of(tab) == rows[..49] and [399, 400].any(x => is_unchosen_line(color(tab, x, 100)))
   tab.press("t")
-  expect status(tab).starts_with("Reading 51: ")
+  expect remark_of(tab).starts_with("Reading 51: ")
 
   tab.reload()
   tab.press("r")
@@ -340,7 +299,7 @@ test "on a phone with three readings, both sliders and the share are in sight, a
 
   tab.finger_down(css("canvas"), 195.0, (caption.y + caption.height + notes.y) / 2.0)
   tab.finger_up()
-  expect status(tab).starts_with("Reading 4: ")
+  expect remark_of(tab).starts_with("Reading 4: ")
 }
 
 fn share_after(tab: BrowserTab, edit cast: Casting, mix: Int, time: Duration) -> Int {
@@ -353,7 +312,7 @@ fn share_after(tab: BrowserTab, edit cast: Casting, mix: Int, time: Duration) ->
 
 // How many lanes are drawn as copper, 16 µm behind the front, where the strip has cooled.
 fn copper_lanes_shown(tab: BrowserTab) -> Int {
-  List.filled_by(256, k => color(tab, 400, 128 + k)).count(seen => twin.looks_copper(seen))
+  List.filled_by(256, k => color(tab, 400, 128 + k)).count(seen => is_copper_not_silver(seen))
 }
 
 test "the stripes follow Mix by the lever rule, keep their spacing, and settle again at 50%" {
@@ -496,7 +455,7 @@ test "the refusal of a 51st reading leaves the 50th in sight" {
   for _ in 0..50 { tab.press("t") }
   expect_in_sight(tab, 50)
   tab.press("t")
-  expect status(tab).starts_with("Refused: the notebook is full")
+  expect remark_of(tab).starts_with("Refused: the notebook is full")
   expect_in_sight(tab, 50)
 }
 
@@ -538,7 +497,7 @@ test "in any window, a reading is in sight when it's taken or chosen, and after 
     hold_pointer(tab, x, y)
     for moved in [20.0, 0.0] { tab.point_at(css("canvas"), x + moved, y) }
     tab.pointer_up()
-    expect status(tab).starts_with("Refused")
+    expect remark_of(tab).starts_with("Refused")
     expect_in_sight(tab, 4)
   }
 }

@@ -1,7 +1,8 @@
 import test_tabs { BrowserTab, css }
 import ./camera { Camera }
 import ./seeds { Seeds }
-import ./twin { KnownSeed, open_page, pass_time }
+import ./test_helpers/driving { KnownSeed, open_page, pass_unseen }
+import ./test_helpers/twin
 
 with test_tabs, Seeds = KnownSeed {}
 
@@ -15,19 +16,19 @@ test "the scale bar is true in any window, on any screen and at any zoom" {
   tab = open_page()
   cast = twin.pause_student(tab)
   tab.resize(390, 800, pixel_ratio: 3.0)
-  twin.pass_unseen(tab, 0ms)
+  pass_unseen(tab, 0ms)
   expect_scale(tab, "10 µm", 76.2)
 
   tab.resize(1280, 720)
-  twin.pass_unseen(tab, 0ms)
+  pass_unseen(tab, 0ms)
   expect_scale(tab, "10 µm", 140.6)
 
   for _ in 0..2 { tab.click("Zoom in") }
-  twin.pass_unseen(tab, 2s)
+  pass_unseen(tab, 2s)
   expect_scale(tab, "2 µm", 112.5)
 
   tab.click("Show all")
-  twin.pass_unseen(tab, 2s)
+  pass_unseen(tab, 2s)
   expect_scale(tab, "10 µm", 140.625 * F64(Camera(1280, 720).zoom_to_fit(F32(cast.length()))))
 }
 

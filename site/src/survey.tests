@@ -1,14 +1,17 @@
-import test_tabs { BrowserTab, css, open_tab, wait }
+import test_tabs { BrowserTab, css, wait }
 import ./casting { Casting }
 import ./front
 import ./seeds { Seeds }
-import ./twin { KnownSeed, hold_pointer, ledger_column, open_page, pass_time, pass_unseen }
+import ./test_helpers/driving {
+  KnownSeed, hold_pointer, open_page, open_phone, open_without_gpu, pass_time, pass_unseen,
+}
+import ./test_helpers/pixels { color, is_copper_not_silver }
+import ./test_helpers/readouts {
+  columns_back, her_button_is_on, ledger_column, measure_button_is_on,
+}
+import ./test_helpers/twin
 
 with test_tabs, Seeds = KnownSeed {}
-
-fn is_pressed(tab: BrowserTab, label: Str) -> Bool {
-  tab.attribute(label, "aria-pressed") == "true"
-}
 
 // The counts of stripes, forks, endings and atoms, and the speed.
 fn counts_of(tab: BrowserTab) -> (List<Text>, List<Int>) {
@@ -20,17 +23,17 @@ fn counts_of(tab: BrowserTab) -> (List<Text>, List<Int>) {
 }
 
 test "measuring sends the student home, and calling her back ends it" {
-  tab = open_tab("/")
+  tab = open_without_gpu()
   tab.press("r")
-  expect is_pressed(tab, "Measure") and not is_pressed(tab, "Let the student work")
+  expect measure_button_is_on(tab) and not her_button_is_on(tab)
   tab.click("Let the student work")
-  expect not is_pressed(tab, "Measure") and is_pressed(tab, "Let the student work")
+  expect not measure_button_is_on(tab) and her_button_is_on(tab)
 
   // She had only stepped aside here, and would have come back.
   for key in ["shift+right", "escape"] { tab.press(key) }
   for _ in 0..2 { tab.click("Measure") }
   wait(30s)
-  expect not is_pressed(tab, "Measure") and not is_pressed(tab, "Let the student work")
+  expect not measure_button_is_on(tab) and not her_button_is_on(tab)
 }
 
 test "the casting stands still while measuring, and then goes on unless Pause is on" {
@@ -74,11 +77,11 @@ test "a minute of moving the view and laying lines changes nothing, and the stud
 
   tab.click("Measure")
   pass_unseen(tab, 30s)
-  expect counts_of(tab).1 != before.1 and not is_pressed(tab, "Let the student work")
+  expect counts_of(tab).1 != before.1 and not her_button_is_on(tab)
 }
 
 test "How it works explains the experiment" {
-  tab = open_tab("/")
+  tab = open_without_gpu()
   tab.press("?")
   expect tab.has_text(css(".about"), "A slanting line crosses fewer edges, so it reads too wide")
   expect tab.has_text(css(".about"), "Lay a test line at the view's middle")
@@ -101,13 +104,7 @@ test "no hold from before measuring, or from during it, bends the front afterwar
 
   // The twin has no hand on it, and is checked against the page's ledger.
   twin.work_as_set(tab, edit cast, 1s, front.slowest_pull, none)
-  expect not is_pressed(tab, "Measure")
-}
-
-// How many columns behind the front the caption says that the view's middle is.
-fn columns_back(tab: BrowserTab) -> F64 {
-  microns = tab.texts(css(".whereabouts span"))[1].cut(' ').0.to_float()
-  10.0 * (microns else panic("it isn't a number"))
+  expect not measure_button_is_on(tab)
 }
 
 fn tip_of(cast: Casting) -> F64 { F64(cast.strip.lengths.max() else panic("it has lanes")) }
@@ -127,8 +124,8 @@ fn expect_view(tab: BrowserTab, cast: Casting, column: F64, y: F64, zoom: F64) {
   for spot in spots {
     right = (F64(spot.column) + 0.5 - column) * zoom
     down = (F64(spot.lane) + 0.5 - y) * zoom
-    shown = twin.color(tab, (400.0 + right).to_int_clamped(), (256.0 + down).to_int_clamped())
-    expect twin.looks_copper(shown) == spot.is_copper
+    shown = color(tab, (400.0 + right).to_int_clamped(), (256.0 + down).to_int_clamped())
+    expect is_copper_not_silver(shown) == spot.is_copper
   }
 }
 
@@ -178,7 +175,7 @@ test "the keys and the mouse move the view along and across, until measuring end
 
 test "two fingers drag the strip, in a window where the front climbs" {
   set_time_limit(480s)
-  tab = twin.open_phone()
+  tab = open_phone()
   tab.tap("Measure")
   before = columns_back(tab)
   tab.finger_down(css("canvas"), 100.0, 400.0)

@@ -1,82 +1,21 @@
-// Helpers for the tests of the page. The page's casting is run a second time here, as its twin, so
-// a test knows what each pixel should show and needn't count on the luck of one pattern.
+// The page's casting is run a second time here, as its twin, so a test knows what each pixel should
+// show and needn't count on the luck of one pattern.
 import shading { vec2 }
-import test_tabs { BrowserTab, TestColor, css, open_blank_tab, wait }
-import ./camera { Camera }
-import ./casting { Casting }
-import ./front { Hand, fastest_pull, slowest_pull }
-import ./melt { Mix }
-import ./seeds { Seeds }
-import ./strip
-import ./student
+import test_tabs { BrowserTab, TestColor, wait }
+import ../camera { Camera }
+import ../casting { Casting }
+import ../front { Hand, fastest_pull, slowest_pull }
+import ../melt { Mix }
+import ../strip
+import ../student
+import ./driving { hold_pointer, pass_time, seed }
+import ./pixels { color, is_copper_not_silver }
+import ./readouts { ledger_column, whole_number_in }
 
-const seed: u32 = 7
-
-pub data KnownSeed {}
-
-pub KnownSeed is Seeds {
-  fn next(self) -> u32 { seed }
-}
-
-// ## The page
-
-// In this window a pixel is one lane high and one column wide, and the furnace is at x = 560.
+// At 800×512, a pixel is one lane high and one column wide, and this is the furnace's x.
 pub const furnace_x = 560.0
 
-pub fn open_page() -> BrowserTab {
-  tab = open_blank_tab()
-  visit_page(tab)
-  tab
-}
-
-pub fn visit_page(tab: BrowserTab) {
-  tab.add_gpu()
-  tab.resize(800, 512)
-  tab.set_frame_rate(15)
-  tab.visit("/")
-  pass_time(tab, 200ms)
-}
-
-pub fn open_phone() -> BrowserTab {
-  tab = open_blank_tab()
-  tab.add_touch_screen()
-  visit_page(tab)
-  tab.resize(390, 800)
-  pass_unseen(tab, 0ms)
-  tab
-}
-
-// The GPU is drawn in software, so only the last frames are drawn.
-pub fn pass_time(tab: BrowserTab, time: Duration) {
-  tab.set_gpu_drawing(false)
-  wait(time)
-  tab.set_gpu_drawing(true)
-  wait(140ms)
-}
-
-// The same, for a test that won't look at the pixels.
-pub fn pass_unseen(tab: BrowserTab, time: Duration) {
-  tab.set_gpu_drawing(false)
-  wait(time + 140ms)
-}
-
-// This asks for a pixel's middle, since its corner may be rounded into the pixel before.
-pub fn color(tab: BrowserTab, x: Int, y: Int) -> TestColor {
-  tab.color_at(css("canvas"), F64(x) + 0.5, F64(y) + 0.5)
-}
-
-pub fn hold_pointer(tab: BrowserTab, x: F64, y: F64) {
-  tab.point_at(css("canvas"), x, y)
-  tab.pointer_down()
-}
-
-// One column of the ledger, from the liquid at the top to the total at the bottom.
-pub fn ledger_column(tab: BrowserTab, number: Int) -> List<Int> {
-  cells = tab.texts(css(".ledger tbody tr > :nth-child({number})"))
-  cells.map(text => text.replace(",", "").to_int() else panic("it isn't a number"))
-}
-
-// ## The twin
+// ## Keeping up with the page
 
 // Pauses a page that only the student has touched, and returns its twin. She's sent home, since her
 // hand would be in the way.
@@ -131,7 +70,7 @@ pub fn work_as_set(tab: BrowserTab, edit twin: Casting, time: Duration, pull: F6
 }
 
 fn mix_of(tab: BrowserTab) -> Mix {
-  Mix.of(tab.value("Mix").to_int() else panic("it isn't a number")) else panic("it's out of range")
+  Mix.of(whole_number_in(tab.value("Mix"))) else panic("it's out of range")
 }
 
 // The twin needs the page's very own rounding, so this asks the camera.
@@ -169,6 +108,8 @@ fn catch_up(tab: BrowserTab, edit twin: Casting, step: fn(edit Casting)) {
     books.poured.silver,
   ]
 }
+
+// ## What the window should show
 
 // The pixel that shows a column.
 pub fn x_of(twin: Casting, column: F64) -> Int {
@@ -208,7 +149,7 @@ pub fn Spot.x(self, twin: Casting) -> Int { x_of(twin, F64(@column) + 0.5) }
 pub fn Spot.color(self, tab: BrowserTab, twin: Casting) -> TestColor { color(tab, @x(twin), @lane) }
 
 pub fn expect_strip_is_shown(tab: BrowserTab, twin: Casting) {
-  for spot in spots_in_window(twin) { expect looks_copper(spot.color(tab, twin)) == spot.is_copper }
+  for spot in spots_in_window(twin) {
+    expect is_copper_not_silver(spot.color(tab, twin)) == spot.is_copper
+  }
 }
-
-pub fn looks_copper(seen: TestColor) -> Bool { seen.r > 2 * seen.b }
