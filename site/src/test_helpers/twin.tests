@@ -116,6 +116,8 @@ pub fn x_of(twin: Casting, column: F64) -> Int {
   (furnace_x + column - twin.front.furnace).floor().to_int_clamped()
 }
 
+pub fn front_x(twin: Casting, lane: Int) -> Int { x_of(twin, twin.front.reach[lane]) }
+
 // A cell that's well inside its stripe, and far enough behind the front to have cooled.
 pub data Spot { lane: Int, column: Int, is_copper: Bool, speed: F64 }
 
