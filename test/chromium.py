@@ -1,5 +1,5 @@
-"""Opens the built site in Chromium, for what a page test can't do: swipe Back, decline to leave, or
-turn on a high-contrast theme."""
+"""Opens the built site in Chromium, for what a page test can't do: swipe Back, decline to leave,
+drag with the right button, or turn on a high-contrast theme."""
 import contextlib
 import functools
 import http.server

@@ -1,11 +1,13 @@
 // Laying a test line, and which ones are refused.
-import test_tabs { css }
+import test_tabs { BrowserTab, css }
 import ../casting { Casting }
 import ../seeds { Seeds }
 import ../strip
-import ../test_helpers/driving { KnownSeed, click_at, drag, open_page, open_phone, pass_time }
+import ../test_helpers/driving {
+  KnownSeed, click_at, drag, hold_pointer, open_desktop, open_page, open_phone, pass_time,
+}
 import ../test_helpers/pixels { color, is_chosen_line, is_unchosen_line }
-import ../test_helpers/readouts { remark_of }
+import ../test_helpers/readouts { measure_button_is_on, remark_of, rows_of }
 import ../test_helpers/twin
 
 with test_tabs, Seeds = KnownSeed {}
@@ -106,4 +108,37 @@ test "on a phone, a tap lays a line from the left wall to the right one, and a p
   tab.finger_down(css("canvas"), 100.0, 400.0)
   tab.cancel_touch()
   expect remark_of(tab) == laid
+}
+
+test "a line is refused for being off the strip, or else for few edges, or else for a full notebook" {
+  set_time_limit(480s)
+  tab = open_desktop()
+  tab.press("r")
+  for _ in 0..50 { tab.press("t") }
+  click_at(tab, 1200.0, 300.0)
+  expect remark_of(tab) == off_strip
+
+  hold_pointer(tab, 600.0, 300.0)
+  for y in [320.0, 300.0] { tab.point_at(css("canvas"), 600.0, y) }
+  tab.pointer_up()
+  expect remark_of(tab) == "Refused: a line has to cross at least 4 edges, and that one crosses 0."
+
+  tab.press("t")
+  expect remark_of(tab) == "Refused: the notebook is full, with 50 readings. Delete one first."
+}
+
+fn hold_key(tab: BrowserTab, key: Str, repeats: Int) {
+  tab.key_down(key)
+  for _ in 0..repeats { tab.key_repeat(key) }
+  tab.key_up(key)
+}
+
+test "a T or an R that's held down acts just once" {
+  set_time_limit(480s)
+  tab = open_desktop()
+  tab.press("r")
+  hold_key(tab, "t", 5)
+  expect rows_of(tab).size == 1
+  hold_key(tab, "r", 3)
+  expect not measure_button_is_on(tab)
 }

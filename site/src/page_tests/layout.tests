@@ -152,6 +152,27 @@ test "the refusal of a 51st reading leaves the 50th in sight" {
   expect_in_sight(tab, 50)
 }
 
+test "the table opens at the chosen reading, and stays where it's scrolled when another is deleted" {
+  set_time_limit(480s)
+  tab = open_phone()
+  tab.tap("Measure")
+  for _ in 0..12 { tab.press("t") }
+  for (number, away, back) in [
+    (13, "Plot", "Table"),
+    (14, "Show the readings", "Show the readings"),
+  ] {
+    tab.tap(away)
+    tab.press("t")
+    expect remark_of(tab).starts_with("Reading {number}: ")
+    tab.tap(back)
+    expect_in_sight(tab, number)
+  }
+
+  tab.click("Delete reading 1")
+  pass_unseen(tab, 0ms)
+  expect not tab.bounding_box("Reading 14").overlaps(tab.bounding_box(css(".readings")))
+}
+
 // The smallest windows, those on either side of where the layout changes, and some others.
 fn windows_to_try() -> List<(Int, Int)> {
   var windows: List<(Int, Int)> = [

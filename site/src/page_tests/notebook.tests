@@ -1,11 +1,15 @@
 // What the notebook keeps, and for how long.
 import shading { vec2 }
-import test_tabs
+import test_tabs { BrowserTab, css }
 import ../camera { Camera }
 import ../seeds { Seeds }
-import ../test_helpers/driving { KnownSeed, click_at, open_page, pass_time, pass_unseen }
+import ../test_helpers/driving {
+  KnownSeed, click_at, open_desktop, open_page, pass_time, pass_unseen,
+}
 import ../test_helpers/pixels { color, is_chosen_line, is_unchosen_line }
-import ../test_helpers/readouts { points_of, remark_of, rows_of }
+import ../test_helpers/readouts {
+  columns_back, measure_button_is_on, points_of, remark_of, rows_of,
+}
 import ../test_helpers/twin
 import ./laying { wall_to_wall }
 import ./layout { expect_in_sight }
@@ -90,4 +94,61 @@ test "a reload asks first, just when the notebook has readings" {
   for number in [1, 2] { tab.click("Delete reading {number}") }
   tab.reload()
   expect tab.browser_messages() == ["Leave site?"]
+}
+
+test "a folded notebook goes on taking readings, and an emptied one goes on counting" {
+  set_time_limit(480s)
+  tab = open_desktop()
+  tab.press("r")
+  expect tab.is_disabled("Save as CSV")
+  for _ in 0..2 { tab.press("t") }
+  tab.click("Show the readings")
+  expect remark_of(tab).starts_with("Reading 2: ") and is_folded(tab)
+  tab.press("t")
+  expect remark_of(tab).starts_with("Reading 3: ") and is_folded(tab)
+  tab.click("Show the readings")
+  expect rows_of(tab).size == 3 and tab.count(css(".readings, .plot")) == 2
+
+  tab.press("r")
+  for number in 1..=3 { tab.click("Delete reading {number}") }
+  expect tab.count(css(".notes")) == 0
+  for key in ["r", "t"] { tab.press(key) }
+  expect rows_of(tab).map(row => row[0]) == ["4"]
+}
+
+fn is_folded(tab: BrowserTab) -> Bool {
+  tab.texts(css(".notes h2")) == ["Notebook"] and tab.count(css(".readings, .plot")) == 0
+}
+
+// The readings' numbers, for the rows that are chosen, and their places, for the points that are.
+fn chosen_rows_and_points(tab: BrowserTab) -> (List<Text>, List<Int>) {
+  (
+    tab.texts(css(".readings [aria-current=true]")),
+    [1, 2].filter(place => tab.count(css(".plot circle.chosen:nth-of-type({place})")) == 1),
+  )
+}
+
+test "choosing a reading marks its row and its point, and goes to its line only while measuring" {
+  set_time_limit(480s)
+  tab = open_desktop()
+  tab.press("r")
+  at_front = columns_back(tab)
+  for key in ["home", "t", "shift+right", "t", "r"] { tab.press(key) }
+  expect rows_of(tab).size == 2 and chosen_rows_and_points(tab) == (["2"], [2])
+  tab.click("Reading 1")
+  expect chosen_rows_and_points(tab) == (["1"], [1]) and not measure_button_is_on(tab)
+
+  // The casting went on for a moment, so the front's bulge has changed a little.
+  tab.click("Measure")
+  pass_unseen(tab, 0ms)
+  expect columns_back(tab).is_near(at_front, 5.0)
+
+  tab.click("Reading 1")
+  expect remark_of(tab) == "Reading 1 is the yellow line."
+  pass_time(tab, 0ms)
+  expect columns_back(tab) > at_front + 500.0
+  expect [639, 640].any(x => is_chosen_line(color(tab, x, 100)))
+
+  tab.click("Delete reading 1")
+  expect remark_of(tab) == "Deleted reading 1." and chosen_rows_and_points(tab) == ([], [])
 }

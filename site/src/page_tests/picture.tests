@@ -4,7 +4,7 @@ import ../casting { Casting, Mark }
 import ../mold
 import ../seeds { Seeds }
 import ../tips
-import ../test_helpers/driving { KnownSeed, hold_pointer, open_page, pass_time }
+import ../test_helpers/driving { KnownSeed, hold_pointer, open_desktop, open_page, pass_time }
 import ../test_helpers/pixels {
   color, colors_down, is_ending_mark, is_fork_mark, is_plume_of_copper, is_plume_of_silver,
   shows_melt, shows_stripes,
@@ -110,6 +110,17 @@ test "after 8,192 columns, the picture is still of what has just frozen, on a ne
 }
 
 // ## Looks
+
+test "L goes through the looks in turn, and only the speed tint has a key" {
+  set_time_limit(480s)
+  tab = open_desktop()
+  for look in ["Ink", "Speed tint", "Metal", "Ink"] {
+    tab.press("l")
+    expect tab.texts(css(".segmented [aria-pressed=true]")) == [look]
+    expect tab.texts(css(".tints")).join("")
+      == (if look == "Speed tint" { "Slow Fast" } else { "" })
+  }
+}
 
 test "the ink look is dark stripes on pale paper" {
   set_time_limit(480s)

@@ -2,7 +2,9 @@
 import random
 import test_tabs { BrowserTab, css, wait }
 import ../seeds { Seeds }
-import ../test_helpers/driving { KnownSeed, hold_pointer, open_page, open_without_gpu }
+import ../test_helpers/driving {
+  KnownSeed, hold_pointer, open_desktop, open_page, open_without_gpu,
+}
 import ../test_helpers/readouts {
   caption_says_she_is_at_work, caption_says_she_will_be_back, her_button_is_on,
   measure_button_is_on, whole_number_in,
@@ -89,6 +91,38 @@ test "however long a hold is, and however it ends, the student waits for 20 seco
       if parting == :second_finger { tab.cancel_touch() }
     }
   }
+}
+
+test "she waits and comes back during a pause too, and the caption goes on saying that it's paused" {
+  set_time_limit(480s)
+  tab = open_desktop()
+  tab.click("Pause")
+  hold_pointer(tab, 1200.0, 300.0)
+  expect tab.is_visible("Paused.")
+  expect tab.is_visible("The student will be back 20 s after your last bend.")
+
+  tab.pointer_up()
+  wait(21s)
+  expect her_button_is_on(tab) and tab.is_visible("Paused.")
+  expect not caption_says_she_will_be_back(tab)
+
+  tab.click("Pause")
+  expect caption_says_she_is_at_work(tab)
+}
+
+test "a pinch neither ends her wait nor makes it longer" {
+  tab = open_without_gpu(has_touch_screen: true)
+  for key in ["shift+right", "escape"] { tab.press(key) }
+  wait(10s)
+  for finger in [1, 2] {
+    tab.finger_down(css("canvas"), 300.0 * F64(finger), 300.0, finger: finger)
+  }
+
+  for finger in [1, 2] { tab.finger_up(finger: finger) }
+  wait(9s)
+  expect caption_says_she_will_be_back(tab)
+  wait(2s)
+  expect caption_says_she_is_at_work(tab)
 }
 
 test "moving Mix doesn't call the student back, or keep her waiting any longer" {

@@ -4,7 +4,7 @@ import ../camera { Camera }
 import ../casting { Casting }
 import ../seeds { Seeds }
 import ../test_helpers/driving {
-  KnownSeed, hold_pointer, open_page, open_phone, pass_time, pass_unseen,
+  KnownSeed, hold_pointer, open_desktop, open_page, open_phone, pass_time, pass_unseen,
 }
 import ../test_helpers/pixels {
   color, colors_down, is_bare_mold, is_copper_not_silver, shows_melt, shows_stripes,
@@ -73,6 +73,21 @@ test "the scale bar is true in any window, on any screen and at any zoom" {
   tab.click("Show all")
   pass_unseen(tab, 2s)
   expect_scale(tab, "10 µm", 140.625 * F64(Camera(1280, 720).zoom_to_fit(F32(cast.length()))))
+}
+
+test "the usual view is a stop on the way in from Show all" {
+  set_time_limit(480s)
+  tab = open_desktop()
+  for label in ["Pause", "Show all"] { tab.click(label) }
+  pass_unseen(tab, 2s)
+  expect tab.texts(css(".scale")) == ["10 µm"]
+  expect tab.bounding_box(css(".scale span")).width.is_near(101.0, 0.5)
+
+  for label in ["10 µm", "5 µm"] {
+    tab.press("up")
+    pass_unseen(tab, 2s)
+    expect_scale(tab, label, 140.6)
+  }
 }
 
 // ## Moving

@@ -12,18 +12,17 @@ pub KnownSeed is Seeds {
 
 // ## Opening
 
-// The twin only works in the window that this opens by default.
-pub fn open_page(
-  width: Int = 800,
-  height: Int = 512,
-  has_touch_screen: Bool = false,
-) -> BrowserTab {
-  tab = blank_tab(has_touch_screen)
-  tab.add_gpu()
-  tab.resize(width, height)
-  tab.set_frame_rate(15)
-  tab.visit("/")
+// This is the window that the twin knows.
+pub fn open_page(has_touch_screen: Bool = false) -> BrowserTab {
+  tab = open_with_gpu(800, 512, has_touch_screen)
   pass_time(tab, 200ms)
+  tab
+}
+
+// A window this large is slow to draw, so nothing is drawn until a test calls `pass_time`.
+pub fn open_desktop() -> BrowserTab {
+  tab = open_with_gpu(1280, 720, has_touch_screen: false)
+  pass_unseen(tab, 200ms)
   tab
 }
 
@@ -31,6 +30,15 @@ pub fn open_phone() -> BrowserTab {
   tab = open_page(has_touch_screen: true)
   tab.resize(390, 800)
   pass_unseen(tab, 0ms)
+  tab
+}
+
+fn open_with_gpu(width: Int, height: Int, has_touch_screen: Bool) -> BrowserTab {
+  tab = blank_tab(has_touch_screen)
+  tab.add_gpu()
+  tab.resize(width, height)
+  tab.set_frame_rate(15)
+  tab.visit("/")
   tab
 }
 
