@@ -10,12 +10,12 @@ pub data Account { place: Text, silver: Text, copper: Text }
 pub Account is Fields
 
 // The liquid's atoms are counted afresh, cell by cell.
-pub fn accounts_of(books: Melt) -> List<Account> {
+pub fn accounts_of(melt: Melt) -> List<Account> {
   [
-    account("In the liquid", books.in_liquid()),
-    account("In silver stripes", books.in_solid(:silver)),
-    account("In copper stripes", books.in_solid(:copper)),
-    account("Poured in all", books.poured),
+    account("In the liquid", melt.in_liquid()),
+    account("In silver stripes", melt.in_solid(:silver)),
+    account("In copper stripes", melt.in_solid(:copper)),
+    account("Poured in all", melt.poured),
   ]
 }
 

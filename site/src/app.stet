@@ -57,7 +57,7 @@ action watch_gpu() {
 }
 
 fn play_until_gpu_is_lost(edit work: Bench, canvas: HTMLCanvasElement) {
-  var on_gpu = Plate()
+  var plate = Plate()
   var last_frame = await Window.next_frame(), unspent = step_ms / 4.0
   loop {
     now = await Window.next_frame()
@@ -72,8 +72,8 @@ fn play_until_gpu_is_lost(edit work: Bench, canvas: HTMLCanvasElement) {
       unspent -= step_ms
     }
 
-    work.draw(canvas, edit on_gpu)
-    if keepsake.is_wanted { keepsake.save(work.portrait(on_gpu)) }
+    work.draw(canvas, edit plate)
+    if keepsake.is_wanted { keepsake.save(work.portrait(plate)) }
     @tally = Tally.of(work.cast)
     survey.see(work.sight(canvas))
     if controls.shows_about { @accounts = about.accounts_of(work.cast.melt) }

@@ -83,24 +83,24 @@ fn Bench.scene(self, lens: Camera) -> Scene {
   Scene { lens, look: controls.look, time: F32(@cast.steps) / 60 }
 }
 
-pub fn Bench.draw(self, canvas: HTMLCanvasElement, edit on_gpu: Plate) {
+pub fn Bench.draw(self, canvas: HTMLCanvasElement, edit plate: Plate) {
   lens = @camera(canvas)
-  on_gpu.catch_up(@cast)
+  plate.catch_up(@cast)
   overlay = badges.all(@cast, @hand, controls.shows_marks, lens)
     + badges.test_lines(survey.book.entries, survey.chosen, survey.draft(), Sight.of(@cast, lens))
-  @scene(lens).draw(canvas, on_gpu, overlay)
+  @scene(lens).draw(canvas, plate, overlay)
 }
 
 // Every GPU allows a picture that's this wide.
 const widest_picture = 8192
 
 // The whole strip in one row, from its start to the melt. A short one gets more pixels.
-pub fn Bench.portrait(self, on_gpu: Plate) -> Texture {
-  size = vec2(F32(front.longest_lead) + 70 - on_gpu.start, camera.mold_width)
+pub fn Bench.portrait(self, plate: Plate) -> Texture {
+  size = vec2(F32(front.longest_lead) + 70 - plate.start, camera.mold_width)
   pixel = max(size.x / widest_picture, 0.5)
-  lens = Camera { corner: vec2(on_gpu.start, 0), size, pixel, is_turned: false }
+  lens = Camera { corner: vec2(plate.start, 0), size, pixel, is_turned: false }
   @scene(lens).to_texture(
-    on_gpu,
+    plate,
     (size.x / pixel).to_int_clamped(1, widest_picture),
     (size.y / pixel).to_int_clamped(1, widest_picture),
   )

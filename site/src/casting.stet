@@ -103,16 +103,16 @@ spec fn Casting.has_settled(self, was: Casting, grown: [Stripe]) -> Bool {
 }
 
 // The marks of the stripes from `first` on. Each is on the front, at the middle of its stripe.
-spec fn marks_from(row: [Stripe], own_tips: [Tip], first: Int, shape: Front, step: Size) -> [Mark] {
+spec fn marks_from(row: [Stripe], own_tips: [Tip], first: Int, front: Front, step: Size) -> [Mark] {
   require 0 <= first <= row.size == own_tips.size
   decreases row.size - first
 
   if first == row.size { return [] }
-  later = marks_from(row, own_tips, first + 1, shape, step)
+  later = marks_from(row, own_tips, first + 1, front, step)
   fate = fate_in_turn(row, first)
   if fate == :carries_on { return later }
   middle = own_tips[first].top + row[first].width / 2
-  later + [Mark { fate, column: shape.reach_at(middle), y: from_ticks(middle), step }]
+  later + [Mark { fate, column: front.reach_at(middle), y: from_ticks(middle), step }]
 }
 
 spec fn count_from(row: [Stripe], first: Int, fate: Fate) -> Int {
@@ -177,15 +177,15 @@ const stirring: Stirring = 64
 
 // Even and odd lanes take turns, or the liquid would drift the way that the loop runs. Lanes are
 // farther apart where the front slants, so they mix less.
-fn diffuse(edit liquid: Melt, shape: Front) {
+fn diffuse(edit melt: Melt, front: Front) {
   for _ in 0..diffusion_rounds {
     for parity in 0..2 {
       for lane in parity..(lanes - 1) by 2 {
-        slope = shape.reach[lane + 1] - shape.reach[lane]
-        liquid.mix_across(lane, (F64(stirring) / (1.0 + slope * slope)).to_int_clamped(0, stirring))
+        slope = front.reach[lane + 1] - front.reach[lane]
+        melt.mix_across(lane, (F64(stirring) / (1.0 + slope * slope)).to_int_clamped(0, stirring))
       }
     }
 
-    for lane in 0..lanes { liquid.mix_along(lane, stirring) }
+    for lane in 0..lanes { melt.mix_along(lane, stirring) }
   }
 }

@@ -5,7 +5,7 @@ import ./camera { Drag }
 import ./front { Hand, fastest_pull, longest_lead, slowest_pull }
 import ./melt { Mix }
 import ./mold
-import ./solid { Look }
+import ./solid_shader { Look }
 import ./survey
 
 // The student waits this long after the person's last bend before she takes over.

@@ -87,12 +87,12 @@ fn Line.point_at(self, step: Int, steps: Int) -> Point {
 data Patch { at: Point, near: (Cell, Cell), far: (Cell, Cell) }
 
 // It's none if one of them is still liquid, or has been forgotten.
-fn patch_at(record: Strip, at: Point) -> Patch? {
+fn patch_at(strip: Strip, at: Point) -> Patch? {
   ((older, newer), (near, far)) = (at.columns(), at.lanes())
   Patch {
     at,
-    near: (try record.at(near, older), try record.at(near, newer)),
-    far: (try record.at(far, older), try record.at(far, newer)),
+    near: (try strip.at(near, older), try strip.at(near, newer)),
+    far: (try strip.at(far, older), try strip.at(far, newer)),
   }
 }
 
@@ -132,20 +132,20 @@ pub fn Reading.spacing_squared_by_speed(self) -> F64 { @spacing().powi(2) * @spe
 pub type Verdict = measured(Reading) | off_strip | too_few_edges(Size)
 
 // The remembered strip begins where the picture does, though a lane that lags may remember more.
-pub fn measure(record: Strip, line: Line) -> Verdict {
+pub fn measure(strip: Strip, line: Line) -> Verdict {
   // No reading is ever taken from the melt, or from a cell that has been forgotten.
   claim result is :off_strip or every at in line.points() {
-    record.at(nearest_lane(at.across.floor_div(1000)), at.along.floor_div(1000)) is not none
+    strip.at(nearest_lane(at.across.floor_div(1000)), at.along.floor_div(1000)) is not none
   }
 
-  if line.is_forgotten(record.oldest_whole_column()) { return :off_strip }
-  patches = patches_under(record, line)
+  if line.is_forgotten(strip.oldest_whole_column()) { return :off_strip }
+  patches = patches_under(strip, line)
   if patches.any(patch => patch is none) { return :off_strip }
   verdict_on(line.microns(), patches.filter_map(patch => patch))
 }
 
-fn patches_under(record: Strip, line: Line) -> List<Patch?> {
-  line.points().map(at => patch_at(record, at))
+fn patches_under(strip: Strip, line: Line) -> List<Patch?> {
+  line.points().map(at => patch_at(strip, at))
 }
 
 fn verdict_on(length: F64, patches: [Patch]) -> Verdict {

@@ -1,28 +1,27 @@
 import ./casting { Casting }
 import ./front { Hand }
+import ./strip { cell, kept_columns }
 
 // Straight stripes that are each 5 lanes wide. `depth` is the distance across them.
 fn inset_at(depth: F64) -> F64 { ((depth + 2.5).floor_mod(10.0) - 5.0).abs() - 2.5 }
 
 fn strip_of(columns: Int, cell_at: fn(F64, F64) -> Cell) -> Strip {
-  var record = Strip()
+  var strip = Strip()
   for lane in 0..lanes {
-    for column in 0..columns {
-      record.lay(lane, cell_at(F64(column) + 0.5, F64(lane) + 0.5))
-    }
+    for column in 0..columns { strip.lay(lane, cell_at(F64(column) + 0.5, F64(lane) + 0.5)) }
   }
 
-  record
+  strip
 }
 
-fn straight_stripes() -> Strip { strip_of(120, (_, y) => strip.cell(inset_at(y), 0.5)) }
+fn straight_stripes() -> Strip { strip_of(120, (_, y) => cell(inset_at(y), 0.5)) }
 
 fn line_of(from: (F64, F64), to: (F64, F64)) -> Line {
   Line(Point.nearest(from.0, from.1), Point.nearest(to.0, to.1))
 }
 
-fn reading_of(record: Strip, line: Line) -> Reading {
-  :measured(reading) = measure(record, line) else panic("it was refused")
+fn reading_of(strip: Strip, line: Line) -> Reading {
+  :measured(reading) = measure(strip, line) else panic("it was refused")
   reading
 }
 
@@ -31,26 +30,26 @@ fn summary(reading: Reading) -> Text {
 }
 
 test "a line at right angles reads the true spacing, and a slanting one reads too wide" {
-  record = straight_stripes()
-  expect summary(reading_of(record, line_of((10.0, 2.5), (10.0, 102.5)))) == "10.0 20 1.00"
-  expect summary(reading_of(record, line_of((10.0, 2.5), (10.0, 22.5)))) == "2.0 4 1.00"
-  expect summary(reading_of(record, line_of((10.0, 2.5), (96.6025, 52.5)))) == "10.0 10 2.00"
-  expect summary(reading_of(record, Line.wall_to_wall(7.9))) == "51.2 102 1.00"
+  strip = straight_stripes()
+  expect summary(reading_of(strip, line_of((10.0, 2.5), (10.0, 102.5)))) == "10.0 20 1.00"
+  expect summary(reading_of(strip, line_of((10.0, 2.5), (10.0, 22.5)))) == "2.0 4 1.00"
+  expect summary(reading_of(strip, line_of((10.0, 2.5), (96.6025, 52.5)))) == "10.0 10 2.00"
+  expect summary(reading_of(strip, Line.wall_to_wall(7.9))) == "51.2 102 1.00"
 }
 
 test "the longest line, from corner to corner of a full strip, crosses every edge" {
   set_time_limit(120s)
-  record = strip_of(strip.kept_columns, (_, y) => strip.cell(inset_at(y), 0.5))
-  expect summary(reading_of(record, line_of((0.5, 512.0), (8191.5, 0.0)))) == "820.7 102 16.09"
+  strip = strip_of(kept_columns, (_, y) => cell(inset_at(y), 0.5))
+  expect summary(reading_of(strip, line_of((0.5, 512.0), (8191.5, 0.0)))) == "820.7 102 16.09"
 }
 
 test "a line that crosses fewer than four edges is refused" {
-  record = straight_stripes()
-  expect measure(record, line_of((10.0, 2.5), (10.0, 17.5))) == :too_few_edges(3)
-  expect measure(record, line_of((10.0, 2.5), (10.0, 2.5))) == :too_few_edges(0)
+  strip = straight_stripes()
+  expect measure(strip, line_of((10.0, 2.5), (10.0, 17.5))) == :too_few_edges(3)
+  expect measure(strip, line_of((10.0, 2.5), (10.0, 2.5))) == :too_few_edges(0)
 
   // This one runs right along an edge.
-  expect measure(record, line_of((10.0, 5.0), (110.0, 5.0))) == :too_few_edges(0)
+  expect measure(strip, line_of((10.0, 5.0), (110.0, 5.0))) == :too_few_edges(0)
 }
 
 test "each edge is found where it is" {
@@ -62,43 +61,42 @@ test "each edge is found where it is" {
 }
 
 test "the speed is the mean of what the strip recorded, by length" {
-  across =
-    strip_of(120, (_, y) => strip.cell(inset_at(y), (if y < 60.0 { 2.0 } else { 4.0 }) / 6.0))
+  across = strip_of(120, (_, y) => cell(inset_at(y), (if y < 60.0 { 2.0 } else { 4.0 }) / 6.0))
   expect reading_of(across, line_of((9.0, 10.0), (9.0, 110.0))).speed.is_near(3.0, 0.024)
   expect reading_of(across, line_of((9.0, 35.0), (9.0, 135.0))).speed.is_near(3.5, 0.024)
 
-  along = strip_of(120, (x, y) => strip.cell(inset_at(y), (if x < 60.0 { 2.0 } else { 4.0 }) / 6.0))
+  along = strip_of(120, (x, y) => cell(inset_at(y), (if x < 60.0 { 2.0 } else { 4.0 }) / 6.0))
   expect reading_of(along, line_of((10.0, 0.0), (110.0, 40.0))).speed.is_near(3.0, 0.024)
 }
 
 test "a line that's partly in the melt is off the strip, however few edges it crosses" {
-  record = straight_stripes()
-  expect measure(record, Line.wall_to_wall(119.9)) is :measured(_)
-  expect measure(record, Line.wall_to_wall(0.0)) is :measured(_)
-  expect measure(record, Line.wall_to_wall(120.0)) == :off_strip
-  expect measure(record, Line.wall_to_wall(-0.1)) == :off_strip
-  expect measure(record, line_of((100.0, 2.5), (121.0, 2.5))) == :off_strip
+  strip = straight_stripes()
+  expect measure(strip, Line.wall_to_wall(119.9)) is :measured(_)
+  expect measure(strip, Line.wall_to_wall(0.0)) is :measured(_)
+  expect measure(strip, Line.wall_to_wall(120.0)) == :off_strip
+  expect measure(strip, Line.wall_to_wall(-0.1)) == :off_strip
+  expect measure(strip, line_of((100.0, 2.5), (121.0, 2.5))) == :off_strip
 }
 
 test "a line with both ends in the solid is refused if one lane between them is still melt" {
-  var record = straight_stripes()
+  var strip = straight_stripes()
   for lane in 0..lanes {
-    if lane != 300 { record.lay(lane, strip.cell(inset_at(F64(lane) + 0.5), 0.5)) }
+    if lane != 300 { strip.lay(lane, cell(inset_at(F64(lane) + 0.5), 0.5)) }
   }
 
-  expect measure(record, Line.wall_to_wall(120.0)) == :off_strip
-  expect measure(record, line_of((120.5, 0.0), (120.5, 299.5))) is :measured(_)
+  expect measure(strip, Line.wall_to_wall(120.0)) == :off_strip
+  expect measure(strip, line_of((120.5, 0.0), (120.5, 299.5))) is :measured(_)
 }
 
 test "a line is forgotten, and refused, as soon as any lane forgets its oldest column" {
-  var record = straight_stripes()
+  var strip = straight_stripes()
   line = line_of((90.0, 100.0), (10.5, 200.0))
-  before = reading_of(record, line)
-  while record.lengths[0] < strip.kept_columns + 10 { record.lay(0, 0) }
-  expect reading_of(record, line) == before and not line.is_forgotten(10)
+  before = reading_of(strip, line)
+  while strip.lengths[0] < kept_columns + 10 { strip.lay(0, 0) }
+  expect reading_of(strip, line) == before and not line.is_forgotten(10)
 
-  record.lay(0, 0)
-  expect measure(record, line) == :off_strip and line.is_forgotten(11)
+  strip.lay(0, 0)
+  expect measure(strip, line) == :off_strip and line.is_forgotten(11)
 }
 
 // The model is geometry: there's an edge at each multiple of 5 across the stripes.
@@ -108,12 +106,12 @@ test "on stripes at any slant, any line crosses each edge between its ends just 
 ) {
   set_time_limit(120s)
   angle = F64(slant) / 100.0
-  record = strip_of(130, (x, y) => strip.cell(inset_at(depth_at(angle, (x, y))), 0.5))
+  strip = strip_of(130, (x, y) => cell(inset_at(depth_at(angle, (x, y))), 0.5))
   for (a, b, c, d) in lines {
     from = (1.0 + F64(a) / 2.0, 1.0 + F64(b))
     to = (1.0 + F64(c) / 2.0, 1.0 + F64(d))
     (first, last) = (depth_at(angle, from), depth_at(angle, to))
-    counted = match measure(record, line_of(from, to)) {
+    counted = match measure(strip, line_of(from, to)) {
       :measured(reading) => reading.edges.size
       :too_few_edges(edges) => edges
       :off_strip => panic("it's all frozen")
@@ -129,14 +127,14 @@ test "on stripes at any slant, any line crosses each edge between its ends just 
 }
 
 test "a line that grazes a slanting edge crosses it just once" {
-  record = strip_of(130, (x, y) => strip.cell(inset_at(depth_at(0.02, (x, y))), 0.5))
-  expect measure(record, line_of((30.5, 42.0), (1.0, 39.0))) == :too_few_edges(1)
-  expect measure(record, line_of((1.0, 39.9), (126.0, 42.6))) == :too_few_edges(1)
+  strip = strip_of(130, (x, y) => cell(inset_at(depth_at(0.02, (x, y))), 0.5))
+  expect measure(strip, line_of((30.5, 42.0), (1.0, 39.0))) == :too_few_edges(1)
+  expect measure(strip, line_of((1.0, 39.9), (126.0, 42.6))) == :too_few_edges(1)
 }
 
 test "a line from wall to wall counts a stripe that has only the faintest cell" {
-  record = strip_of(1, (_, y) => strip.cell(if y.floor_mod(7.0) == 3.5 { 0.01 } else { -1.0 }, 0.5))
-  expect reading_of(record, Line.wall_to_wall(0.0)).edges.size == 2 * 73
+  strip = strip_of(1, (_, y) => cell(if y.floor_mod(7.0) == 3.5 { 0.01 } else { -1.0 }, 0.5))
+  expect reading_of(strip, Line.wall_to_wall(0.0)).edges.size == 2 * 73
 }
 
 fn depth_at(angle: F64, place: (F64, F64)) -> F64 { place.1 * angle.cos() - place.0 * angle.sin() }

@@ -5,27 +5,26 @@ import ./melt { Melt }
 import ./stripes { Stripe, Stripes, differ_only_in_width, thinnest, top_of }
 import ./tips
 
-pub fn grow(edit row: Stripes, liquid: Melt, shape: Front) {
-  claim has_grown(old row, row, liquid, shape)
+pub fn grow(edit row: Stripes, melt: Melt, front: Front) {
+  claim has_grown(old row, row, melt, front)
 
-  jostle(edit row, liquid, shape)
-  feed(edit row, liquid, shape)
+  jostle(edit row, melt, front)
+  feed(edit row, melt, front)
 }
 
 // The edges have moved, the stripes have then fed, and nothing else has happened to them.
-pub spec fn has_grown(was: Stripes, now: Stripes, liquid: Melt, shape: Front) -> Bool {
+pub spec fn has_grown(was: Stripes, now: Stripes, melt: Melt, front: Front) -> Bool {
   any jostled: Stripes {
-    has_jostled(was.all, jostled.all, liquid, shape)
-      and has_fed(jostled.all, now.all, liquid, shape)
+    has_jostled(was.all, jostled.all, melt, front) and has_fed(jostled.all, now.all, melt, front)
   }
 }
 
 // Each edge has gone where the two tips beside it sent it, unless it had to stop short of the next
 // edge or a wall. Nothing has changed but the widths.
-spec fn has_jostled(was: [Stripe], now: [Stripe], liquid: Melt, shape: Front) -> Bool {
+spec fn has_jostled(was: [Stripe], now: [Stripe], melt: Melt, front: Front) -> Bool {
   own_tips = tips.all(was)
   differ_only_in_width(was, now) and every index in 1..was.size {
-    shift = tips.edge_shift(own_tips[index - 1], own_tips[index], liquid, shape)
+    shift = tips.edge_shift(own_tips[index - 1], own_tips[index], melt, front)
     top_of(now, index) == stopped_short(was, now, index, shift)
   }
 }
@@ -40,19 +39,19 @@ spec fn stopped_short(was: [Stripe], now: [Stripe], index: Int, shift: Int) -> I
 
 // Each stripe has the hunger that its own tip gave it, and knows how long it has been thin. Nothing
 // else has changed.
-spec fn has_fed(was: [Stripe], now: [Stripe], liquid: Melt, shape: Front) -> Bool {
+spec fn has_fed(was: [Stripe], now: [Stripe], melt: Melt, front: Front) -> Bool {
   own_tips = tips.all(was)
   now.size == was.size and every index in 0..was.size {
     identical(now[index], Stripe {
       ..was[index],
-      hunger: own_tips[index].next_hunger(liquid, shape),
-      thin_for: own_tips[index].next_thin_for(shape),
+      hunger: own_tips[index].next_hunger(melt, front),
+      thin_for: own_tips[index].next_thin_for(front),
     })
   }
 }
 
-fn jostle(edit row: Stripes, liquid: Melt, shape: Front) {
-  claim has_jostled(old row.all, row.all, liquid, shape)
+fn jostle(edit row: Stripes, melt: Melt, front: Front) {
+  claim has_jostled(old row.all, row.all, melt, front)
 
   all = tips.all(row.all)
   for index in 1..all.size {
@@ -61,19 +60,19 @@ fn jostle(edit row: Stripes, liquid: Melt, shape: Front) {
     }
 
     invariant every done in 1..index {
-      shift = tips.edge_shift(all[done - 1], all[done], liquid, shape)
+      shift = tips.edge_shift(all[done - 1], all[done], melt, front)
       top_of(row.all, done) == stopped_short(old row.all, row.all, done, shift)
     }
 
-    row.move_edge(index - 1, tips.edge_shift(all[index - 1], all[index], liquid, shape))
+    row.move_edge(index - 1, tips.edge_shift(all[index - 1], all[index], melt, front))
   }
 }
 
-fn feed(edit row: Stripes, liquid: Melt, shape: Front) {
-  claim has_fed(old row.all, row.all, liquid, shape)
+fn feed(edit row: Stripes, melt: Melt, front: Front) {
+  claim has_fed(old row.all, row.all, melt, front)
 
   for index, tip in tips.all(row.all) {
-    row.set_hunger(index, tip.next_hunger(liquid, shape))
-    row.set_thin_for(index, tip.next_thin_for(shape))
+    row.set_hunger(index, tip.next_hunger(melt, front))
+    row.set_thin_for(index, tip.next_thin_for(front))
   }
 }

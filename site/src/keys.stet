@@ -2,7 +2,7 @@
 import shading { vec2 }
 import widgets/shortcuts { Command, Listener }
 import ./controls
-import ./solid { Look }
+import ./solid_shader { Look }
 import ./survey
 
 pub type Shortcut =

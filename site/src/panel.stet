@@ -9,7 +9,7 @@ import ./keepsake
 import ./keys
 import ./locator { Locator }
 import ./melt
-import ./solid { Look }
+import ./solid_shader { Look }
 import ./survey
 import ./units
 

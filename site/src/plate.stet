@@ -3,13 +3,13 @@ import gpu
 import graphics { Grid, Sampler, Texture }
 import shading { Rgba, Vec2, mix, modulo, vec2 }
 import ./casting { Casting }
-import ./melt { Depth, Melt }
+import ./melt { Depth, Melt, depth }
 import ./mold { lanes }
-import ./strip { kept_columns }
+import ./strip { Strip, kept_columns }
 import ./tips
 
 const strip_size: Vec2 = vec2(F32(kept_columns), F32(lanes))
-pub const liquid_columns: F32 = F32(melt.depth) * F32(melt.cell_columns)
+pub const liquid_columns: F32 = F32(depth) * F32(melt.cell_columns)
 
 // The front in one lane. `lead` is how far it is ahead of the furnace, and `hunger` is that of the
 // stripe that's there.
@@ -17,13 +17,13 @@ pub data Shore { lead: F32 = 0.0, slope: F32 = 0.0, hunger: F32 = 0.0 }
 pub Shore is vector
 
 // `frozen` wraps around as the strip does, and `scroll` is the furnace's column in it. `copied`
-// says how much of each lane it has been given. `liquid` has each cell's excess of copper, and
+// says how much of each lane it has been given. `excesses` has each cell's excess of copper, and
 // `start` is the lead at which the strip begins.
 pub type Plate {
   frozen: Texture,
   copied: List<Size>,
   shores: Grid<Shore>,
-  liquid: Grid<F32>,
+  excesses: Grid<F32>,
   scroll: F32 = 0.0,
   pub readonly start: F32 = 0.0,
 }
@@ -35,7 +35,7 @@ pub fn Plate.new() -> Plate {
     frozen,
     copied: List.filled(lanes, 0),
     shores: Grid.filled(1, lanes, Shore {}),
-    liquid: Grid.filled(melt.depth, lanes, F32(0)),
+    excesses: Grid.filled(depth, lanes, F32(0)),
   }
 }
 
@@ -45,7 +45,7 @@ pub fn Plate.catch_up(edit self, cast: Casting) {
   @scroll = F32(cast.front.furnace.floor_mod(F64(kept_columns)))
   @start = F32(-cast.length())
   @shores.cells = gpu.Buffer.of(shores_of(cast))
-  @liquid.cells = gpu.Buffer.of(excesses_of(cast.melt))
+  @excesses.cells = gpu.Buffer.of(excesses_of(cast.melt))
   @copy_new_cells(cast.strip)
 }
 
@@ -66,19 +66,19 @@ fn shores_of(cast: Casting) -> List<Shore> {
 }
 
 // How much richer in copper each cell is than the background at its depth.
-fn excesses_of(liquid: Melt) -> List<F32> {
-  backgrounds = List.filled_by(melt.depth, ahead => background(liquid, ahead))
-  List.filled_by(lanes * melt.depth, cell => {
-    (lane, ahead) = (cell / melt.depth, cell % melt.depth)
-    F32(liquid.excess_copper(lane, ahead) - backgrounds[ahead])
+fn excesses_of(melt: Melt) -> List<F32> {
+  backgrounds = List.filled_by(depth, ahead => background(melt, ahead))
+  List.filled_by(lanes * depth, cell => {
+    (lane, ahead) = (cell / depth, cell % depth)
+    F32(melt.excess_copper(lane, ahead) - backgrounds[ahead])
   })
 }
 
 // An uneven mix leaves an excess in every lane, which would drown the plumes in one color. An even
 // one has none to take away.
-fn background(liquid: Melt, ahead: Depth) -> F64 {
-  if liquid.poured.copper == liquid.poured.silver { return 0.0 }
-  List.filled_by(lanes, lane => liquid.excess_copper(lane, ahead)).sum() / mold.width
+fn background(melt: Melt, ahead: Depth) -> F64 {
+  if melt.poured.copper == melt.poured.silver { return 0.0 }
+  List.filled_by(lanes, lane => melt.excess_copper(lane, ahead)).sum() / mold.width
 }
 
 // A lane has `count` new cells. They begin at the texture's column `left`, and at `offset` in the
@@ -86,10 +86,10 @@ fn background(liquid: Melt, ahead: Depth) -> F64 {
 data Run { left: u32, count: u32, offset: u32 }
 
 // Frozen cells never change, so each is sent just once.
-fn Plate.copy_new_cells(edit self, source: strip.Strip) {
+fn Plate.copy_new_cells(edit self, strip: Strip) {
   var cells = List<u32>(), runs = List<Run>()
   for lane in 0..lanes {
-    (from, to) = (max(@copied[lane], source.oldest(lane)), source.lengths[lane])
+    (from, to) = (max(@copied[lane], strip.oldest(lane)), strip.lengths[lane])
     runs.push(Run {
       left: u32(from % kept_columns),
       count: u32(to - from),
@@ -97,14 +97,14 @@ fn Plate.copy_new_cells(edit self, source: strip.Strip) {
     })
 
     for column in from..to {
-      cells.push(source.at(lane, column) else panic("it's remembered"))
+      cells.push(strip.at(lane, column) else panic("it's remembered"))
     }
   }
 
   if cells.is_empty() { return }
-  (first, last) = (@copied.min() else 0, source.lengths.max() else 0)
+  (first, last) = (@copied.min() else 0, strip.lengths.max() else 0)
   @write(gpu.Buffer.of(cells), gpu.Buffer.of(runs), first, last)
-  @copied = source.lengths
+  @copied = strip.lengths
 }
 
 // Only the columns from `first` up to `last` have new cells. They may wrap around the texture's
@@ -130,7 +130,7 @@ pub fn Plate.shore(self, y: F32) -> Shore {
 
 // The liquid's excess of copper, at a distance ahead of the front.
 pub fn Plate.excess_copper(self, ahead: F32, y: F32) -> F32 {
-  @liquid.sample(vec2(ahead / liquid_columns, y / F32(lanes)), mix)
+  @excesses.sample(vec2(ahead / liquid_columns, y / F32(lanes)), mix)
 }
 
 // The same place, in coordinates that move with the strip. A texture that's drawn by them stays

@@ -27,7 +27,7 @@ test "at any mix, the liquid ahead of each stripe shows an excess of what it rej
   excesses = excesses_of(cast.melt)
   wide = tips.all(cast.stripes.all).filter(tip => is_wide_and_settled(cast, tip))
   rejected = wide.map(tip => {
-    excess = excesses[mold.nearest_lane(tip.middle() / mold.ticks_per_lane) * melt.depth]
+    excess = excesses[mold.nearest_lane(tip.middle() / mold.ticks_per_lane) * depth]
     if tip.stripe.solid == :copper { -excess } else { excess }
   })
 
@@ -40,6 +40,6 @@ test "left at 50%, the plumes are of the liquid just as it is" {
   var cast = Casting(1)
   for _ in 0..100 { cast.step(1.0, Hand { y: 100.0, lead: 150.0 }) }
   for cell, excess in excesses_of(cast.melt) {
-    expect excess == F32(cast.melt.excess_copper(cell / melt.depth, cell % melt.depth))
+    expect excess == F32(cast.melt.excess_copper(cell / depth, cell % depth))
   }
 }

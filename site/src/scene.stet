@@ -5,9 +5,9 @@ import graphics { Extent, Frame, RenderPass, Sampler, Texture }
 import shading { Rgb, Vec2, black, exp, noise, rgb, smoothstep, sqrt, vec2 }
 import ./badges { Badge }
 import ./camera { Camera, mold_width, wall_width }
-import ./liquid
+import ./melt_shader
 import ./plate { Grain, Plate }
-import ./solid { Look }
+import ./solid_shader { Look }
 import ./stripes
 
 // The newest cells have no frozen neighbors to be blended with, so the solid is drawn as ending
@@ -17,9 +17,9 @@ const setback: F32 = 2.5
 // How the alloy is being looked at. `time` is in seconds.
 pub data Scene { lens: Camera, look: Look, time: F32 }
 
-pub fn Scene.draw(self, canvas: HTMLCanvasElement, source: Plate, overlay: [Badge]) {
+pub fn Scene.draw(self, canvas: HTMLCanvasElement, plate: Plate, overlay: [Badge]) {
   Frame.new(canvas).render_to_screen(black, (edit pass) => {
-    @fill(edit pass, source)
+    @fill(edit pass, plate)
     pass.draw_quads(
       gpu.Buffer.of(overlay),
       :alpha,
@@ -29,25 +29,25 @@ pub fn Scene.draw(self, canvas: HTMLCanvasElement, source: Plate, overlay: [Badg
   })
 }
 
-pub fn Scene.to_texture(self, source: Plate, width: Extent, height: Extent) -> Texture {
+pub fn Scene.to_texture(self, plate: Plate, width: Extent, height: Extent) -> Texture {
   graphics.create_texture_by_drawing(
     width,
     height,
     black.opaque(),
-    (edit pass) => @fill(edit pass, source),
+    (edit pass) => @fill(edit pass, plate),
     format: :rgba8,
     sampler: Sampler { mipmaps: false },
   )
 }
 
-fn Scene.fill(self, edit pass: RenderPass, source: Plate) {
-  pass.fill(pixel => expose(@light_at(@lens.place(pixel.uv), source)))
+fn Scene.fill(self, edit pass: RenderPass, plate: Plate) {
+  pass.fill(pixel => expose(@light_at(@lens.place(pixel.uv), plate)))
 }
 
-fn Scene.light_at(self, place: Vec2, source: Plate) -> Rgb {
+fn Scene.light_at(self, place: Vec2, plate: Plate) -> Rgb {
   if place.y > mold_width { return wall_at(place.y - mold_width) }
-  if place.x < source.start + setback { return floor_at(place) }
-  @alloy_at(place, source)
+  if place.x < plate.start + setback { return floor_at(place) }
+  @alloy_at(place, plate)
 }
 
 // A wall is a rounded bar of graphite.
@@ -62,24 +62,25 @@ fn floor_at(place: Vec2) -> Rgb {
   rgb(0.04, 0.036, 0.038) * (0.7 + 0.5 * noise(vec2(place.x * 0.002, place.y * 0.25))) * shade
 }
 
-fn Scene.alloy_at(self, place: Vec2, source: Plate) -> Rgb {
+fn Scene.alloy_at(self, place: Vec2, plate: Plate) -> Rgb {
   pixel = @lens.pixel
-  shore = source.shore(place.y)
+  shore = plate.shore(place.y)
   stretch = sqrt(1 + shore.slope * shore.slope)
   ahead = (place.x - shore.lead) / stretch + setback
   foot = place.y + (ahead - setback).clamp(-10, 50) * shore.slope / stretch
-  if ahead > pixel { return liquid.color(source, place, ahead, foot, @time) }
+  if ahead > pixel { return melt_shader.color(plate, place, ahead, foot, @time) }
 
-  grain = source.grain(place)
+  grain = plate.grain(place)
   behind = max(-ahead, 0)
   cooled = rgb(1 - exp(-behind / 40), 1 - exp(-behind / 50), 1 - exp(-behind / 75))
-  frozen = solid.color(@look, grain, source.on_strip(place), pixel) * cooled
-    + solid.embers(grain, behind, pixel)
+  frozen = solid_shader.color(@look, grain, plate.on_strip(place), pixel) * cooled
+    + solid_shader.embers(grain, behind, pixel)
   if behind > 10 { return frozen }
 
-  depth = -ahead - tip_dent(grain, source.shore(foot).hunger)
+  depth = -ahead - tip_dent(grain, plate.shore(foot).hunger)
   rim = rgb(2.5, 2, 1.4) * smoothstep(0.7 + pixel * 0.6, 0, depth.abs()).powi(2)
-  liquid.color(source, place, 0, foot, @time).mix(frozen, smoothstep(-pixel, pixel, depth)) + rim
+  melt_shader.color(plate, place, 0, foot, @time).mix(frozen, smoothstep(-pixel, pixel, depth))
+    + rim
 }
 
 // How far the solid's surface lags behind the front. A tip is rounded at its edges, and sags in

@@ -122,10 +122,10 @@ pub var showings = 0
 pub var remark = ""
 pub var was_refused = false
 
-pub fn read_new_lines(record: Strip) {
+pub fn read_new_lines(strip: Strip) {
   if @unread.is_empty() { return }
   for line in replace(edit @unread, []) {
-    match gauge.measure(record, line) {
+    match gauge.measure(strip, line) {
       :measured(reading) => write_down(line, reading)
       :off_strip => refuse("part of that line is off the frozen, remembered strip")
       :too_few_edges(edges) => refuse(

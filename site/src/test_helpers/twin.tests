@@ -100,12 +100,12 @@ fn catch_up(tab: BrowserTab, edit twin: Casting, step: fn(edit Casting)) {
   silver = ledger_column(tab, 2)
   tab.click("Close")
   while twin.melt.poured.silver < silver[3] { step(edit twin) }
-  books = twin.melt
+  melt = twin.melt
   expect silver == [
-    books.in_liquid().silver,
-    books.in_silver_solid.silver,
-    books.in_copper_solid.silver,
-    books.poured.silver,
+    melt.in_liquid().silver,
+    melt.in_silver_solid.silver,
+    melt.in_copper_solid.silver,
+    melt.poured.silver,
   ]
 }
 

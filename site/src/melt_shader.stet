@@ -6,9 +6,9 @@ const copper_rich = rgb(3, 0.8, 0.12)
 const silver_rich = rgb(0.7, 1.3, 2.4)
 
 // `ahead` is the distance from the front, and `foot` is the y of the nearest point on it.
-pub fn color(source: Plate, place: Vec2, ahead: F32, foot: F32, time: F32) -> Rgb {
-  currents(place, max(place.x - source.shore(place.y).lead, 0) * 0.85, time)
-    + plumes(source, ahead, foot, time)
+pub fn color(plate: Plate, place: Vec2, ahead: F32, foot: F32, time: F32) -> Rgb {
+  currents(place, max(place.x - plate.shore(place.y).lead, 0) * 0.85, time)
+    + plumes(plate, ahead, foot, time)
 }
 
 // The melt gets hotter away from the front, and slowly churns. That's only for show.
@@ -23,11 +23,11 @@ fn currents(place: Vec2, ahead: F32, time: F32) -> Rgb {
 }
 
 // What each stripe rejects glows in front of it, in that ingredient's color.
-fn plumes(source: Plate, ahead: F32, foot: F32, time: F32) -> Rgb {
+fn plumes(plate: Plate, ahead: F32, foot: F32, time: F32) -> Rgb {
   flicker = (noise(vec2(ahead * 0.12 - time * 2.2, foot * 0.06)) - 0.5) * ahead * 0.16
 
   // The excess dies away quickly, so it's magnified with distance.
-  excess = tanh(source.excess_copper(ahead, foot + flicker) * (8 + ahead * 1.1))
+  excess = tanh(plate.excess_copper(ahead, foot + flicker) * (8 + ahead * 1.1))
   (copper_rich * saturate(excess).pow(1.6) + silver_rich * saturate(-excess).pow(1.6))
     * smoothstep(liquid_columns, 0, ahead).powi(2)
 }

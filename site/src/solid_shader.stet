@@ -27,13 +27,13 @@ fn etched(ridge: Rgb, trough: Rgb, grain: Grain, place: Vec2, pixel: F32) -> Rgb
   steepness = 1.05 * (1 - (grain.inset / 4).powi(2)).powi(3) / (1 + pixel * pixel * 0.15)
   normal = Vec3.of(grain.gradient * steepness, 1).normalize_or_zero()
   shadow = 1 - 0.6 * exp(-((grain.inset - 0.5) / 1.1).powi(2))
-  surface = ridge.mix(trough, copper_share(grain, pixel))
+  surface = ridge.mix(trough, copper_coverage(grain, pixel))
   tarnish = 0.72 + 0.4 * noise(place * 0.011) + 0.1 * noise(place * 0.8)
   surface * (lamplight(normal) + gleam(normal)) * (shadow * tarnish)
 }
 
 // How much of a pixel is in a copper stripe.
-fn copper_share(grain: Grain, pixel: F32) -> F32 {
+fn copper_coverage(grain: Grain, pixel: F32) -> F32 {
   smoothstep(-pixel * 0.7, pixel * 0.7, grain.inset)
 }
 
@@ -74,6 +74,6 @@ fn tint_of(speed: F32) -> Rgb {
 // The light that a solid gives off as it cools, at a distance behind the front.
 pub fn embers(grain: Grain, behind: F32, pixel: F32) -> Rgb {
   fading = rgb(exp(-behind / 36), exp(-behind / 19), exp(-behind / 11))
-  rgb(3.4, 1.9, 1.3).mix(rgb(1.5, 0.22, 0.02), copper_share(grain, pixel)) * fading
+  rgb(3.4, 1.9, 1.3).mix(rgb(1.5, 0.22, 0.02), copper_coverage(grain, pixel)) * fading
     * (1 - 0.55 * exp(-grain.inset * grain.inset))
 }
