@@ -42,8 +42,8 @@ test "a bulge makes forks under the hand, and a hollow makes endings" {
 
 test "a step splits just the stripe that's starving, and ends just the crowded sliver" {
   var casting = Casting(1)
-  casting.stripes.set_hunger(10, 2.5)
-  casting.stripes.set_hunger(40, 0.1)
+  casting.stripes.set_condition(10, hunger: 2.5, thin_for: 0)
+  casting.stripes.set_condition(40, hunger: 0.1, thin_for: 0)
   casting.stripes.move_edge(39, mold.span)
   casting.step(usual_pull, none)
   expect casting.marks.map(mark => (mark.fate, mark.y.round()))

@@ -1,21 +1,23 @@
 // How the row of stripes grows in a step, before any of them meets its fate: first the edges move,
-// and then each stripe feeds.
+// and then each stripe gets a new condition, which is its hunger and how long it has been thin.
 import ./front { Front }
 import ./melt { Melt }
-import ./stripes { Stripe, Stripes, differ_only_in_width, thinnest, top_of }
+import ./stripes { Stripe, Stripes, differ_only_in_width, least_width, top_of }
 import ./tips
 
 pub fn grow(edit row: Stripes, melt: Melt, front: Front) {
   claim has_grown(old row, row, melt, front)
 
   jostle(edit row, melt, front)
-  feed(edit row, melt, front)
+  update_conditions(edit row, melt, front)
 }
 
-// The edges have moved, the stripes have then fed, and nothing else has happened to them.
+// The edges have moved, the stripes then have new conditions, and nothing else has happened to
+// them.
 pub spec fn has_grown(was: Stripes, now: Stripes, melt: Melt, front: Front) -> Bool {
   any jostled: Stripes {
-    has_jostled(was.all, jostled.all, melt, front) and has_fed(jostled.all, now.all, melt, front)
+    has_jostled(was.all, jostled.all, melt, front)
+      and has_updated_conditions(jostled.all, now.all, melt, front)
   }
 }
 
@@ -33,13 +35,13 @@ spec fn has_jostled(was: [Stripe], now: [Stripe], melt: Melt, front: Front) -> B
 spec fn stopped_short(was: [Stripe], now: [Stripe], index: Int, shift: Int) -> Int {
   require 0 < index < was.size == now.size
 
-  (highest, lowest) = (top_of(now, index - 1) + thinnest, top_of(was, index + 1) - thinnest)
+  (highest, lowest) = (top_of(now, index - 1) + least_width, top_of(was, index + 1) - least_width)
   min(max(top_of(was, index) + shift, highest), lowest)
 }
 
 // Each stripe has the hunger that its own tip gave it, and knows how long it has been thin. Nothing
 // else has changed.
-spec fn has_fed(was: [Stripe], now: [Stripe], melt: Melt, front: Front) -> Bool {
+spec fn has_updated_conditions(was: [Stripe], now: [Stripe], melt: Melt, front: Front) -> Bool {
   own_tips = tips.all(was)
   now.size == was.size and every index in 0..was.size {
     identical(now[index], Stripe {
@@ -68,11 +70,10 @@ fn jostle(edit row: Stripes, melt: Melt, front: Front) {
   }
 }
 
-fn feed(edit row: Stripes, melt: Melt, front: Front) {
-  claim has_fed(old row.all, row.all, melt, front)
+fn update_conditions(edit row: Stripes, melt: Melt, front: Front) {
+  claim has_updated_conditions(old row.all, row.all, melt, front)
 
   for index, tip in tips.all(row.all) {
-    row.set_hunger(index, tip.next_hunger(melt, front))
-    row.set_thin_for(index, tip.next_thin_for(front))
+    row.set_condition(index, tip.next_hunger(melt, front), tip.next_thin_for(front))
   }
 }

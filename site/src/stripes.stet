@@ -1,22 +1,33 @@
-// The stripes along the front, and the rule by which one splits or ends.
+// The stripes along the front, and the rules by which one splits or ends.
+//
+// A stripe splits when it's starving and wide enough. It ends in either of two ways: when it's
+// crowded and has been squeezed to a sliver, or when it has been thin for too long.
 import shading { random }
 import ./mold { Solid, span, ticks_per_lane }
 
-// A stripe at a comfortable spacing has a hunger of about 1.0. Above `starving` it splits. Below
-// `crowded` it gives way to its neighbors, and it ends once it has been squeezed to a sliver.
+// A stripe at a comfortable spacing has a hunger of about 1.0. It's starving above the first of
+// these, and below the second it's crowded, and gives way to its neighbors.
 pub const starving = 1.9
 pub const crowded = 0.4
-pub const sliver = ticks_per_lane / 6
-pub const narrowest_split = 3 * ticks_per_lane
 
-// Until it ends, a stripe is never pressed thinner than this. That's less than a sliver or a new
-// bud, but enough to freeze some atoms at the slowest creep.
-pub const thinnest = ticks_per_lane / 16
+// Until it ends, no stripe is pressed narrower than this. That's less than a sliver or a new bud,
+// but enough to freeze some atoms at the slowest creep.
+pub const least_width = ticks_per_lane / 16
 
-// A thin stripe is under a lane wide, so the strip may not record it. It ends once it has been thin
-// for more than eight columns, however it's fed. Thin stripes that are swept sideways together
-// don't press each other down to slivers, and would pile up otherwise.
-pub const longest_thin = 8 * ticks_per_lane
+// A crowded stripe ends once it's no wider than this.
+const sliver_width = ticks_per_lane / 6
+
+// A stripe that's narrower than this is thin. It can fall between two lanes' middles, and so go
+// unrecorded in the strip.
+const lane_width = ticks_per_lane
+
+// A starving stripe splits once it's this wide.
+const splitting_width = 3 * ticks_per_lane
+
+// A thin stripe may grow for eight columns, and then it ends, whatever its hunger. Thin stripes
+// that are swept sideways together don't press each other down to slivers, and would pile up
+// otherwise.
+const growth_allowed_while_thin = 8 * ticks_per_lane
 
 // A fork's branches start hungry, which gives them time to push their neighbors aside. Two stripes
 // that have just joined start well fed, which gives them time to narrow.
@@ -28,19 +39,19 @@ const hunger_after_join = 0.7
 // many ticks it has grown since it was last a lane wide.
 pub data Stripe { solid: Solid, width: Size, hunger: F64, vigor: F64, thin_for: Int = 0 }
 
-pub fn Stripe.is_thin(self) -> Bool { @width < ticks_per_lane }
+pub fn Stripe.is_thin(self) -> Bool { @width < lane_width }
 
-pub fn Stripe.is_overdue(self) -> Bool { @is_thin() and @thin_for > longest_thin }
+pub fn Stripe.is_overdue(self) -> Bool { @is_thin() and @thin_for > growth_allowed_while_thin }
 
 pub type Fate = carries_on | splits | ends
 
 // A stripe's fate depends on nothing but its own width and hunger, and how long it has been thin.
 pub fn Stripe.fate(self) -> Fate {
-  claim (result == :splits) == (@hunger > starving and @width >= narrowest_split)
-  claim (result == :ends) == ((@hunger < crowded and @width <= sliver) or @is_overdue())
+  claim (result == :splits) == (@hunger > starving and @width >= splitting_width)
+  claim (result == :ends) == ((@hunger < crowded and @width <= sliver_width) or @is_overdue())
 
-  if @hunger > starving and @width >= narrowest_split { return :splits }
-  if (@hunger < crowded and @width <= sliver) or @is_overdue() { :ends } else { :carries_on }
+  if @hunger > starving and @width >= splitting_width { return :splits }
+  if (@hunger < crowded and @width <= sliver_width) or @is_overdue() { :ends } else { :carries_on }
 }
 
 // They're listed from the wall at y = 0 to the other.
@@ -50,7 +61,7 @@ pub type Stripes { pub readonly all: List<Stripe> }
   claim @all.sum(width_of) == span
 
   // Every stripe has some width, or its two neighbors would touch.
-  claim every stripe in @all { stripe.width >= thinnest > 0 }
+  claim every stripe in @all { stripe.width >= least_width > 0 }
 
   // Nothing but its fate can add a stripe, remove one, or change what it's made of.
   claim every method except [settle] {
@@ -106,11 +117,11 @@ pub fn Stripes.move_edge(edit self, index: Size, ticks: Int) {
   }
 
   claim top_of(@all, index + 1) == min(
-    max(top_of(was, index + 1) + ticks, top_of(was, index) + thinnest),
-    top_of(was, index + 2) - thinnest,
+    max(top_of(was, index + 1) + ticks, top_of(was, index) + least_width),
+    top_of(was, index + 2) - least_width,
   )
 
-  moved = ticks.clamp(thinnest - @all[index].width, @all[index + 1].width - thinnest)
+  moved = ticks.clamp(least_width - @all[index].width, @all[index + 1].width - least_width)
   @all[index].width += moved
   @all[index + 1].width -= moved
 }
@@ -121,19 +132,13 @@ pub spec fn differ_only_in_width(was: [Stripe], now: [Stripe]) -> Bool {
   }
 }
 
-pub fn Stripes.set_hunger(edit self, index: Size, hunger: F64) {
+// A stripe's condition is what decides its fate, besides its width.
+pub fn Stripes.set_condition(edit self, index: Size, hunger: F64, thin_for: Int) {
   require index < @all.size
-  claim identical(@all[index], Stripe { ..(old @all)[index], hunger })
+  claim identical(@all[index], Stripe { ..(old @all)[index], hunger, thin_for })
   claim every other in 0..@all.size { other == index or identical(@all[other], (old @all)[other]) }
 
   @all[index].hunger = hunger
-}
-
-pub fn Stripes.set_thin_for(edit self, index: Size, thin_for: Int) {
-  require index < @all.size
-  claim identical(@all[index], Stripe { ..(old @all)[index], thin_for })
-  claim every other in 0..@all.size { other == index or identical(@all[other], (old @all)[other]) }
-
   @all[index].thin_for = thin_for
 }
 

@@ -10,7 +10,7 @@ fn squeeze(edit stripes: Stripes, index: Size) {
 test "a starving stripe splits around a thin bud of the other solid" {
   var stripes = Stripes(1)
   width = stripes.all[10].width
-  stripes.set_hunger(10, 2.0)
+  stripes.set_condition(10, hunger: 2.0, thin_for: 0)
   expect stripes.settle(10) == :splits
   expect stripes.all.size == 82
   expect solids_near(stripes, 10) == [:copper, :silver, :copper, :silver, :copper]
@@ -20,7 +20,7 @@ test "a starving stripe splits around a thin bud of the other solid" {
 
 test "a new bud isn't squeezed out before it has had time to grow" {
   var stripes = Stripes(1)
-  stripes.set_hunger(10, 2.0)
+  stripes.set_condition(10, hunger: 2.0, thin_for: 0)
   _ = stripes.settle(10)
   squeeze(edit stripes, 11)
   expect stripes.settle(11) == :carries_on
@@ -36,7 +36,7 @@ test "an edge stops short of the next one, and of a wall" {
 test "a crowded stripe ends only once it's a sliver, and its neighbors join" {
   var stripes = Stripes(1)
   width = stripes.all[9..12].sum(width_of)
-  stripes.set_hunger(10, 0.3)
+  stripes.set_condition(10, hunger: 0.3, thin_for: 0)
   expect stripes.settle(10) == :carries_on
 
   squeeze(edit stripes, 10)
@@ -58,9 +58,9 @@ test "two thin stripes that join have been thin for as long as either had" {
   (upper, lower) = each((5, 7), (7, 5))
   var stripes = Stripes(1)
   for index in [11, 10, 9] { squeeze(edit stripes, index) }
-  stripes.set_thin_for(9, upper)
-  stripes.set_thin_for(11, lower)
-  stripes.set_hunger(10, 0.3)
+  stripes.set_condition(9, hunger: 1.0, thin_for: upper)
+  stripes.set_condition(11, hunger: 1.0, thin_for: lower)
+  stripes.set_condition(10, hunger: 0.3, thin_for: 0)
   expect stripes.settle(10) == :ends
   expect stripes.all[9].is_thin() and stripes.all[9].thin_for == 7
 }
@@ -68,7 +68,7 @@ test "two thin stripes that join have been thin for as long as either had" {
 test "a stripe can be squeezed out against either wall" {
   index = each(0, 79)
   var stripes = Stripes(1)
-  stripes.set_hunger(index, 0.3)
+  stripes.set_condition(index, hunger: 0.3, thin_for: 0)
   squeeze(edit stripes, index)
   expect stripes.settle(index) == :ends
   expect stripes.all.size == 79

@@ -1,4 +1,5 @@
-// What happens at the tip of a stripe: how hungry it gets, and how it jostles with its neighbors.
+// What happens at the tip of a stripe: how hungry it gets, how long it has been thin, and how it
+// jostles with its neighbors.
 import ./front { Front, stretch }
 import ./melt { Melt, depth }
 import ./mold { Lane, Solid, between_lanes, from_ticks, span, ticks_per_lane }
@@ -63,7 +64,7 @@ pub fn Tip.inset_at(self, tick: Int) -> F64 {
   from_ticks(min(from_top, from_bottom)) * (if @stripe.solid == :copper { 1.0 } else { -1.0 })
 }
 
-// ## Hunger
+// ## Hunger and thinness
 
 // How much less of a solid's own ingredient the liquid has at this tick than an even mix has.
 fn shortage(melt: Melt, solid: Solid, tick: Int) -> F64 {
