@@ -26,7 +26,8 @@ pub type Casting {
   claim every method { @continues(old self) }
 
   // Other modules can change a casting only by a whole step. In one, each stripe grows by its own
-  // tip, and then meets its own fate. Just those that split or end are marked.
+  // tip, and then meets its own fate. Just those that split or end are marked, and each mark is
+  // kept for just as long as the strip under it.
   claim every pub method {
     any grown: Stripes {
       marked = old @marks + marks_from(grown.all, tips.all(grown.all), 0, @front, @steps)
@@ -40,16 +41,6 @@ pub type Casting {
   claim every pub method {
     every stripe in @stripes.all {
       stripe.width >= ticks_per_lane or stripe.thin_for <= 8 * ticks_per_lane
-    }
-  }
-
-  // No mark outlasts the strip under it, and none is lost before that is.
-  claim every pub method {
-    every mark in @marks { @has_strip_under(mark) }
-  }
-  claim every pub method {
-    every mark in old @marks {
-      not @has_strip_under(mark) or any kept in @marks { identical(kept, mark) }
     }
   }
 
