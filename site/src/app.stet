@@ -9,12 +9,14 @@ import ./bench { Bench }
 import ./controls
 import ./keepsake
 import ./keys
+import ./mode
 import ./notes { Notes }
 import ./panel { Caption, Tally, Toolbar }
 import ./plate { Plate }
 import ./seeds { RandomSeeds, Seeds }
 import ./survey
 import ./units
+import ./viewpoint
 
 with Seeds = RandomSeeds {}
 
@@ -68,20 +70,20 @@ fn play_until_gpu_is_lost(edit work: Bench, canvas: HTMLCanvasElement) {
     survey.read_new_lines(work.cast.strip)
     graphics.resize_to_display(canvas)
     while unspent >= step_ms {
-      work.step(canvas, survey.is_on)
+      work.step(canvas, mode.is_measuring)
       unspent -= step_ms
     }
 
     work.draw(canvas, edit plate)
     if keepsake.is_wanted { keepsake.save(work.portrait(plate)) }
     @tally = Tally.of(work.cast)
-    survey.see(work.sight(canvas))
+    viewpoint.see(work.sight(canvas))
     if controls.shows_about { @accounts = about.accounts_of(work.cast.melt) }
   }
 }
 
 view Page() {
-  <main class="dark" class.measuring={survey.is_on} on.keydown={keys.press(event)}>
+  <main class="dark" class.measuring={mode.is_measuring} on.keydown={keys.press(event)}>
     <canvas
       role="img"
       aria-label="Stripes of silver and copper freeze from a glowing melt. Hold the pointer down to bend the front toward it, or use Shift and the arrow keys. While measuring, the pointer or T lays a test line."
@@ -91,11 +93,11 @@ view Page() {
       on.pointerup={controls.lift(event)}
       on.pointercancel={controls.cancel(event)}
       on.wheel.prevent={controls.turn_wheel(event)}
-      on.contextmenu={if survey.is_on { event.prevent_default() }}
+      on.contextmenu={if mode.is_measuring { event.prevent_default() }}
     ></canvas>
-    if survey.is_on { <div class="reticle"></div> }
+    if mode.is_measuring { <div class="reticle"></div> }
     <Caption tally={@tally}/>
-    if survey.is_on or not survey.book.entries.is_empty() { <Notes/> }
+    if mode.is_measuring or not survey.book.entries.is_empty() { <Notes/> }
     <Toolbar/>
     <Tooltips/>
     if controls.shows_about {

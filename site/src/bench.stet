@@ -13,6 +13,7 @@ import ./scene { Scene }
 import ./sight { Sight }
 import ./student
 import ./survey
+import ./viewpoint
 
 // The strip is this long when the page opens, which fills all but the widest windows.
 const head_start_columns = 800.0
@@ -37,7 +38,7 @@ fn Bench.camera(self, canvas: HTMLCanvasElement) -> Camera {
 
 fn Bench.camera_of_size(self, width: Int, height: Int) -> Camera {
   at_front = Camera(width, height, @dolly.zoom, @dolly.focus)
-  if survey.middle is some(place) { at_front.centered_on(place) } else { at_front }
+  if viewpoint.middle is some(place) { at_front.centered_on(place) } else { at_front }
 }
 
 // This counts the page's pixels. The canvas may have more of its own, or fewer.
@@ -59,7 +60,7 @@ pub fn Bench.step(edit self, canvas: HTMLCanvasElement, is_measuring: Bool) {
   }
 
   if not (controls.is_paused or is_measuring) { @cast.step(controls.pull, @hand, controls.mix) }
-  controls.limit_zoom(@camera(canvas).zoom_to_fit(F32(@cast.length())))
+  viewpoint.limit_zoom(@camera(canvas).zoom_to_fit(F32(@cast.length())))
   @follow_hand()
 }
 
@@ -76,7 +77,7 @@ fn persons_hand(lens: Camera) -> Hand? {
 fn Bench.follow_hand(edit self) {
   y = @dolly.focus.y
   lead = @cast.front.reach_at(mold.to_ticks(F64(y))) - @cast.front.furnace
-  @dolly.glide(controls.zoom, vec2(F32(lead), if @hand is some(hand) { F32(hand.y) } else { y }))
+  @dolly.glide(viewpoint.zoom, vec2(F32(lead), if @hand is some(hand) { F32(hand.y) } else { y }))
 }
 
 fn Bench.scene(self, lens: Camera) -> Scene {

@@ -4,9 +4,11 @@ import extra/gestures
 import ./camera { Drag }
 import ./front { Hand, fastest_pull, longest_lead, slowest_pull }
 import ./melt { Mix }
+import ./mode
 import ./mold
 import ./solid_shader { Look }
 import ./survey
+import ./viewpoint
 
 // The student waits this long after the person's last bend before she takes over.
 const student_patience = 20s
@@ -17,8 +19,6 @@ pub type Grip = pointer(Drag) | keys(Hand)
 pub var grip: Grip? = none
 pub var pull = front.usual_pull
 pub var mix: Mix = melt.even_mix
-pub var zoom: F32 = 1
-pub var farthest_zoom: F32 = 1
 pub var is_paused = false
 pub var look = Look.metal
 pub var shows_marks = false
@@ -45,7 +45,7 @@ pub fn toggle_student() {
 }
 
 pub fn toggle_measuring() {
-  if survey.is_on { return survey.stop() }
+  if mode.is_measuring { return survey.stop() }
   @is_student_welcome = false
   @grip = none
   survey.start()
@@ -78,7 +78,7 @@ var last_press_ms = 0.0
 const pinch_ms = 300.0
 
 pub fn press(event: PointerEvent) {
-  if survey.is_on { return press_to_measure(event) }
+  if mode.is_measuring { return press_to_measure(event) }
   if event.button != 0 { return }
   @pointers.press(event)
   is_pinch = @pointers.count() > 1 and event.time_stamp - @last_press_ms <= pinch_ms
@@ -102,8 +102,11 @@ pub fn move(event: PointerEvent) {
   if edit @grip is some(:pointer(drag)) { drag.to = position_of(event) }
   motion = @pointers.move(event) else return
   if survey.stroke is not none { return survey.extend_stroke(position_of(event, margin: 0)) }
-  survey.move_view(-motion.dx / event.width, -motion.dy / event.height)
-  zoom_by(motion.scale)
+  if mode.is_measuring {
+    viewpoint.move_by(-motion.dx / event.width, -motion.dy / event.height)
+  }
+
+  viewpoint.zoom_by(motion.scale)
 }
 
 pub fn lift(event: PointerEvent) {
@@ -132,7 +135,7 @@ const nudge = 32.0
 // of the furnace, and stays where it's put until it's let go. While measuring there's no hand, so
 // the same keys move the view.
 pub fn nudge_hand(right: F64, down: F64) {
-  if survey.is_on { return survey.move_view(right / 10.0, down / 10.0) }
+  if mode.is_measuring { return viewpoint.move_by(right / 10.0, down / 10.0) }
   hand = match @grip {
     some(:pointer(_)) => return
     some(:keys(held)) => held
@@ -150,22 +153,11 @@ pub fn nudge_hand(right: F64, down: F64) {
 // ## Zooming
 
 pub fn turn_wheel(event: PointerEvent) {
-  if survey.is_on and event.dx.abs() > event.dy.abs() {
-    survey.move_view(event.dx / event.width, 0.0)
+  if mode.is_measuring and event.dx.abs() > event.dy.abs() {
+    viewpoint.move_by(event.dx / event.width, 0.0)
   } else {
-    zoom_by(gestures.wheel(event, always_zooms: true).scale)
+    viewpoint.zoom_by(gestures.wheel(event, always_zooms: true).scale)
   }
-}
-
-// There's no point in going farther away than it takes to see the whole strip.
-pub fn limit_zoom(farthest: F32) { @farthest_zoom = min(farthest, @zoom) }
-
-// The usual view is a stop on the way in or out, so that it's easy to get back to. A factor
-// of 0.0 goes all the way out.
-pub fn zoom_by(factor: F64) {
-  wanted = (@zoom * F32(factor)).clamp(@farthest_zoom, camera.closest_zoom)
-  @zoom = if factor > 0.0 and (@zoom - 1) * (wanted - 1) < 0 { 1 } else { wanted }
-  if factor > 0.0 { survey.pin_view() } else { survey.return_to_front() }
 }
 
 // ## The pull

@@ -2,8 +2,10 @@
 import shading { vec2 }
 import widgets/shortcuts { Command, Listener }
 import ./controls
+import ./mode
 import ./solid_shader { Look }
 import ./survey
+import ./viewpoint
 
 pub type Shortcut =
   | faster
@@ -66,7 +68,7 @@ pub fn keep_for_slider(event: KeyEvent) {
 var listener = Listener()
 
 pub fn press(event: KeyEvent) {
-  offered = if survey.is_on { commands + measuring_commands } else { commands }
+  offered = if mode.is_measuring { commands + measuring_commands } else { commands }
   shortcut = @listener.press(event, offered) else return
   match shortcut {
     :faster => controls.slide_to(controls.slider + 5)
@@ -79,14 +81,14 @@ pub fn press(event: KeyEvent) {
     :pause => controls.toggle_pause()
     :student => controls.toggle_student()
     :marks => controls.toggle_marks()
-    :closer => controls.zoom_by(2.0)
-    :farther => controls.zoom_by(0.5)
+    :closer => viewpoint.zoom_by(2.0)
+    :farther => viewpoint.zoom_by(0.5)
     :measure => if not event.repeat { controls.toggle_measuring() }
     :lay => if not event.repeat { survey.lay_at_middle() }
-    :older => survey.move_along(-1.0)
-    :newer => survey.move_along(1.0)
-    :oldest => survey.go_to(vec2(0, 0.5))
-    :newest => survey.go_to(vec2(1, 0.5))
+    :older => viewpoint.move_along(-1.0)
+    :newer => viewpoint.move_along(1.0)
+    :oldest => viewpoint.go_to(vec2(0, 0.5))
+    :newest => viewpoint.go_to(vec2(1, 0.5))
     :about => controls.toggle_about()
     :look => controls.choose_look(Look.all[(Int(controls.look) + 1) % Look.all.size])
   }

@@ -1,8 +1,8 @@
 // A map of the remembered strip, which shows where the view is, and can be dragged on to move it.
 import shading { saturate, vec2 }
 import ./sight { Sight }
-import ./survey
 import ./units
+import ./viewpoint
 
 pub view Locator(seen: Sight) {
   var is_held = false
@@ -12,7 +12,7 @@ pub view Locator(seen: Sight) {
 
   fn follow(event: PointerEvent) {
     if @is_held {
-      survey.go_to(vec2(F32(event.x / event.width), F32(event.y / event.height)))
+      viewpoint.go_to(vec2(F32(event.x / event.width), F32(event.y / event.height)))
     }
   }
 

@@ -4,6 +4,7 @@ import fields { Fields }
 import icons { Icon }
 import extra/data_table
 import widgets/tabs
+import ./mode
 import ./notebook { Figures }
 import ./plot { Plot }
 import ./survey
@@ -59,7 +60,7 @@ pub view Notes() {
         <Icon name={if @is_open { icons.chevrons_down_up } else { icons.chevrons_up_down }}/>
       </button>
     </header>
-    if survey.is_on {
+    if mode.is_measuring {
       <p role="status" class.warning={survey.was_refused}>{survey.remark}</p>
     }
     if @is_open and @is_roomy {

@@ -9,9 +9,10 @@ import ./keepsake
 import ./keys
 import ./locator { Locator }
 import ./melt
+import ./mode
 import ./solid_shader { Look }
-import ./survey
 import ./units
+import ./viewpoint
 
 pub data Tally { stripes: Int = 0, forks: Int = 0, endings: Int = 0, copper_share: Int = 0 }
 
@@ -39,12 +40,12 @@ pub view Caption(tally: Tally) {
       <li class="endings">{tally.endings.with_noun("ending")}</li>
     </ul>
     if controls.look == :tint { <p class="tints">"Slow" <span></span> "Fast"</p> }
-    if survey.seen is some(seen) {
+    if viewpoint.seen is some(seen) {
       <div class="measures">
         <ScaleBar microns_per_pixel={units.microns(F64(seen.lens.pixel))}/>
         <p class="share">"Copper share {tally.copper_share}%"</p>
       </div>
-      if survey.is_on { <Locator seen={seen}/> }
+      if mode.is_measuring { <Locator seen={seen}/> }
     }
   </header>
 }
@@ -61,7 +62,7 @@ view ScaleBar(microns_per_pixel: F64) {
 }
 
 fn hint() -> Str {
-  if survey.is_on { return "To move, drag on the map or use Shift and an arrow." }
+  if mode.is_measuring { return "To move, drag on the map or use Shift and an arrow." }
   if controls.is_paused { return "Paused." }
   if controls.is_student_working { return "A student is at work. Press and drag to take over." }
   if controls.grip is some(:keys(_)) { return "Shift and an arrow moves the hand. Escape lets go." }
@@ -85,7 +86,7 @@ pub view Toolbar() {
     />
     <button
       class="small measure"
-      aria-pressed={survey.is_on}
+      aria-pressed={mode.is_measuring}
       on.click={controls.toggle_measuring()}
     >
       <Icon name={icons.ruler}/>
@@ -110,9 +111,9 @@ pub view Toolbar() {
     />
     <div class="zoom wide-only">
       <buttons.Buttons
-        can_zoom_in={controls.zoom < camera.closest_zoom}
-        can_zoom_out={controls.zoom > controls.farthest_zoom or survey.middle is not none}
-        on.zoom={controls.zoom_by(value)}
+        can_zoom_in={viewpoint.zoom < camera.closest_zoom}
+        can_zoom_out={viewpoint.zoom > viewpoint.farthest_zoom or viewpoint.middle is not none}
+        on.zoom={viewpoint.zoom_by(value)}
       />
     </div>
     <button

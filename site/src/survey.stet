@@ -1,67 +1,22 @@
-// The state of measuring: where the view is, the line that's being laid, and the notebook.
+// The state of measuring: the line that's being laid, and the notebook.
 import router
 import shading { Vec2, vec2 }
 import ./camera { Drag }
 import ./gauge { Line }
+import ./mode
 import ./notebook { Figures, Notebook }
-import ./sight { Sight }
 import ./strip { Strip }
-
-pub var is_on = false
+import ./viewpoint
 
 pub fn start() {
-  @is_on = true
+  mode.set_measuring(true)
   say("Drag a test line across the stripes, or click or tap for one from wall to wall.")
 }
 
 pub fn stop() {
-  @is_on = false
+  mode.set_measuring(false)
   drop_stroke()
-  return_to_front()
-}
-
-// ## The view
-
-// The place that the view has been moved to. Without one, it follows the front.
-pub var middle: Vec2? = none
-
-// What the latest frame showed.
-pub var seen: Sight? = none
-
-pub fn see(latest: Sight) { @seen = latest }
-
-// What the next frame will show, since several events can come between two frames. It's none unless
-// measuring is on.
-fn in_sight() -> Sight? {
-  if not @is_on { return none }
-  var now = try @seen
-  if @middle is some(place) { now.lens = now.lens.centered_on(place) }
-  now
-}
-
-pub fn return_to_front() { @middle = none }
-
-// `spot` is on the map of the strip.
-pub fn go_to(spot: Vec2) {
-  now = in_sight() else return
-  @middle = now.from_map(spot)
-}
-
-// These are shares of the window's width and height.
-pub fn move_view(right: F64, down: F64) {
-  now = in_sight() else return
-  go_to(now.to_map(now.lens.middle() + now.lens.span(vec2(F32(right), F32(down)))))
-}
-
-// Moves toward the front by a number of windows, whichever way the window is turned.
-pub fn move_along(windows: F64) {
-  now = in_sight() else return
-  if now.lens.is_turned { move_view(0.0, -windows) } else { move_view(windows, 0.0) }
-}
-
-// Keeps what's in the middle of the view there, through a zoom.
-pub fn pin_view() {
-  if @middle is none { move_view(0.0, 0.0) }
+  viewpoint.return_to_front()
 }
 
 // ## Laying a line
@@ -81,16 +36,16 @@ pub fn extend_stroke(uv: Vec2) {
 pub fn drop_stroke() { @stroke = none }
 
 // The line that the stroke has made so far.
-pub fn draft() -> Line? { (try in_sight()).line_of_drag(try @stroke) }
+pub fn draft() -> Line? { (try viewpoint.next_sight()).line_of_drag(try @stroke) }
 
 pub fn end_stroke(is_click: Bool) {
   drag = @stroke.take() else return
-  now = in_sight() else return
+  now = viewpoint.next_sight() else return
   @unread.push(if is_click { now.line_of_click(drag.from) } else { now.line_of_drag(drag) })
 }
 
 pub fn lay_at_middle() {
-  now = in_sight() else return
+  now = viewpoint.next_sight() else return
   @unread.push(now.line_of_click(vec2(0.5, 0.5)))
 }
 
@@ -105,7 +60,7 @@ task guard_readings {
   await router.ask_before_leaving("Leave, and lose the notebook's readings?")
 }
 
-live oldest_column = @seen?.oldest else 0
+live oldest_column = viewpoint.seen?.oldest else 0
 
 // The numbers of the readings whose strip has been forgotten.
 pub live forgotten =
@@ -149,9 +104,9 @@ pub fn choose(number: Int) {
   entry = @book.entries.first_where(entry => entry.number == number) else return
   @chosen = number
   @showings += 1
-  now = in_sight() else return
+  if not mode.is_measuring { return }
   if @forgotten.has(number) { return say("The strip under reading {number} is forgotten.") }
-  @middle = now.place_of(entry.line.middle())
+  viewpoint.center_on(entry.line.middle())
   say("Reading {number} is the yellow line.")
 }
 
