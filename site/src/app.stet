@@ -9,12 +9,13 @@ import ./bench { Bench }
 import ./controls
 import ./keepsake
 import ./keys
+import ./laying
 import ./mode
-import ./notes { Notes }
+import ./notebook_panel { NotebookPanel }
+import ./notebook_state
 import ./panel { Caption, Tally, Toolbar }
 import ./plate { Plate }
 import ./seeds { RandomSeeds, Seeds }
-import ./survey
 import ./units
 import ./viewpoint
 
@@ -67,7 +68,7 @@ fn play_until_gpu_is_lost(edit work: Bench, canvas: HTMLCanvasElement) {
     unspent = min(unspent + now - last_frame, most_steps * step_ms)
     last_frame = now
 
-    survey.read_new_lines(work.cast.strip)
+    laying.read_new_lines(work.cast.strip)
     graphics.resize_to_display(canvas)
     while unspent >= step_ms {
       work.step(canvas, mode.is_measuring)
@@ -97,7 +98,7 @@ view Page() {
     ></canvas>
     if mode.is_measuring { <div class="reticle"></div> }
     <Caption tally={@tally}/>
-    if mode.is_measuring or not survey.book.entries.is_empty() { <Notes/> }
+    if mode.is_measuring or not notebook_state.book.entries.is_empty() { <NotebookPanel/> }
     <Toolbar/>
     <Tooltips/>
     if controls.shows_about {

@@ -7,12 +7,13 @@ import ./camera { Camera, Dolly }
 import ./casting { Casting }
 import ./controls
 import ./front { Hand }
+import ./laying
 import ./mold
+import ./notebook_state
 import ./plate { Plate }
 import ./scene { Scene }
 import ./sight { Sight }
 import ./student
-import ./survey
 import ./viewpoint
 
 // The strip is this long when the page opens, which fills all but the widest windows.
@@ -87,8 +88,9 @@ fn Bench.scene(self, lens: Camera) -> Scene {
 pub fn Bench.draw(self, canvas: HTMLCanvasElement, edit plate: Plate) {
   lens = @camera(canvas)
   plate.catch_up(@cast)
+  (entries, chosen) = (notebook_state.book.entries, notebook_state.chosen)
   overlay = badges.all(@cast, @hand, controls.shows_marks, lens)
-    + badges.test_lines(survey.book.entries, survey.chosen, survey.draft(), Sight.of(@cast, lens))
+    + badges.test_lines(entries, chosen, laying.draft(), Sight.of(@cast, lens))
   @scene(lens).draw(canvas, plate, overlay)
 }
 

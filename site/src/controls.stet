@@ -3,11 +3,12 @@ import shading { Vec2, vec2 }
 import extra/gestures
 import ./camera { Drag }
 import ./front { Hand, fastest_pull, longest_lead, slowest_pull }
+import ./laying
 import ./melt { Mix }
 import ./mode
 import ./mold
+import ./notebook_state
 import ./solid_shader { Look }
-import ./survey
 import ./viewpoint
 
 // The student waits this long after the person's last bend before she takes over.
@@ -41,14 +42,21 @@ pub fn toggle_student() {
   @is_student_welcome = not @is_student_working
   if @grip is some(:keys(_)) { @grip = none }
   keep_student_waiting.stop()
-  survey.stop()
+  stop_measuring()
 }
 
 pub fn toggle_measuring() {
-  if mode.is_measuring { return survey.stop() }
+  if mode.is_measuring { return stop_measuring() }
   @is_student_welcome = false
   @grip = none
-  survey.start()
+  mode.set_measuring(true)
+  notebook_state.invite()
+}
+
+fn stop_measuring() {
+  mode.set_measuring(false)
+  laying.drop_stroke()
+  viewpoint.return_to_front()
 }
 
 pub fn let_go() {
@@ -92,16 +100,17 @@ pub fn press(event: PointerEvent) {
 fn press_to_measure(event: PointerEvent) {
   @pointers.press(event)
   if @pointers.count() == 1 and event.button == 0 and not event.shift {
-    survey.begin_stroke(position_of(event))
+    laying.begin_stroke(position_of(event))
   } else {
-    survey.drop_stroke()
+    laying.drop_stroke()
   }
 }
 
 pub fn move(event: PointerEvent) {
   if edit @grip is some(:pointer(drag)) { drag.to = position_of(event) }
   motion = @pointers.move(event) else return
-  if survey.stroke is not none { return survey.extend_stroke(position_of(event, margin: 0)) }
+  if laying.stroke is not none { return laying.extend_stroke(position_of(event, margin: 0)) }
+
   if mode.is_measuring {
     viewpoint.move_by(-motion.dx / event.width, -motion.dy / event.height)
   }
@@ -110,13 +119,13 @@ pub fn move(event: PointerEvent) {
 }
 
 pub fn lift(event: PointerEvent) {
-  survey.end_stroke(is_click: @pointers.lift(event))
+  laying.end_stroke(is_click: @pointers.lift(event))
   let_go()
 }
 
 pub fn cancel(event: PointerEvent) {
   @pointers.cancel(event)
-  survey.drop_stroke()
+  laying.drop_stroke()
   let_go()
 }
 

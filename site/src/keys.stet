@@ -2,9 +2,9 @@
 import shading { vec2 }
 import widgets/shortcuts { Command, Listener }
 import ./controls
+import ./laying
 import ./mode
 import ./solid_shader { Look }
-import ./survey
 import ./viewpoint
 
 pub type Shortcut =
@@ -84,7 +84,7 @@ pub fn press(event: KeyEvent) {
     :closer => viewpoint.zoom_by(2.0)
     :farther => viewpoint.zoom_by(0.5)
     :measure => if not event.repeat { controls.toggle_measuring() }
-    :lay => if not event.repeat { survey.lay_at_middle() }
+    :lay => if not event.repeat { laying.lay_at_middle() }
     :older => viewpoint.move_along(-1.0)
     :newer => viewpoint.move_along(1.0)
     :oldest => viewpoint.go_to(vec2(0, 0.5))

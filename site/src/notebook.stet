@@ -1,4 +1,4 @@
-// The readings that have been taken, and how they're written down.
+// The notebook's rules: how readings are numbered, kept and written down.
 import csv
 import fields { Fields }
 import ./gauge { Line, Reading }

@@ -1,4 +1,4 @@
-// The notebook's panel.
+// The notebook's panel, with its remark, table and plot.
 import browser
 import fields { Fields }
 import icons { Icon }
@@ -6,8 +6,8 @@ import extra/data_table
 import widgets/tabs
 import ./mode
 import ./notebook { Figures }
+import ./notebook_state
 import ./plot { Plot }
-import ./survey
 
 table Leaf | label: Str {
   readings | "Table"
@@ -17,7 +17,7 @@ table Leaf | label: Str {
 // Any other window shows the table or the plot, and not both.
 const roomy_window = "(orientation: landscape) and (min-height: 700px)"
 
-pub view Notes() {
+pub view NotebookPanel() {
   var is_open = true
   var leaf = Leaf.readings
   var is_roomy = Window.matches_media(roomy_window)
@@ -46,8 +46,10 @@ pub view Notes() {
       }
       <button
         class="small ghost"
-        disabled={survey.book.entries.is_empty()}
-        on.click={Files.download(File([survey.book.to_csv()], "readings.csv", type: "text/csv"))}
+        disabled={notebook_state.book.entries.is_empty()}
+        on.click={Files.download(
+          File([notebook_state.book.to_csv()], "readings.csv", type: "text/csv")
+        )}
       >
         "Save as CSV"
       </button>
@@ -61,16 +63,18 @@ pub view Notes() {
       </button>
     </header>
     if mode.is_measuring {
-      <p role="status" class.warning={survey.was_refused}>{survey.remark}</p>
+      <p role="status" class.warning={notebook_state.remark is :refused(_)}>
+        {notebook_state.remark.words()}
+      </p>
     }
     if @is_open and @is_roomy {
       <Readings/>
-      <Plot entries={survey.book.entries} chosen={survey.chosen}/>
+      <Plot entries={notebook_state.book.entries} chosen={notebook_state.chosen}/>
     } else if @is_open {
       <tabs.Panel id="leaves">
         match @leaf {
           :readings => <Readings/>
-          :plot => <Plot entries={survey.book.entries} chosen={survey.chosen}/>
+          :plot => <Plot entries={notebook_state.book.entries} chosen={notebook_state.chosen}/>
         }
       </tabs.Panel>
     }
@@ -81,10 +85,10 @@ data Row { number: Int, shown: Figures, is_forgotten: Bool }
 Row is Fields
 
 view Readings() {
-  live rows = survey.book.entries.map(entry => Row {
+  live rows = notebook_state.book.entries.map(entry => Row {
     number: entry.number,
     shown: Figures.of(entry.reading),
-    is_forgotten: survey.forgotten.has(entry.number),
+    is_forgotten: notebook_state.forgotten.has(entry.number),
   })
 
   live columns = [
@@ -100,13 +104,7 @@ view Readings() {
     page_size: notebook.most_entries,
   })
 
-  task show_chosen {
-    restart on survey.showings
-
-    number = survey.chosen else return
-    await next_draw()
-    Window.scroll_into_view("reading-{number}")
-  }
+  task open_at_chosen_row { notebook_state.scroll_to_chosen_row() }
 
   <data_table.Table
     class="readings"
@@ -117,7 +115,7 @@ view Readings() {
   >
     view row(index, shown) {
       <data_table.TableRow
-        id="reading-{shown.record.number}"
+        id={notebook_state.row_id(shown.record.number)}
         table={@table}
         index={index}
         row={shown}
@@ -143,8 +141,8 @@ view Number(row: Row) {
   <button
     class="plain row-link"
     aria-label="Reading {row.number}"
-    aria-current={survey.chosen == row.number}
-    on.click={survey.choose(row.number)}
+    aria-current={notebook_state.chosen == row.number}
+    on.click={notebook_state.choose(row.number)}
   >
     "{row.number}"
   </button>
@@ -155,7 +153,7 @@ view DeleteButton(number: Int) {
   <button
     class="small ghost icon"
     aria-label="Delete reading {number}"
-    on.click={survey.delete(number)}
+    on.click={notebook_state.delete(number)}
   >
     <Icon name={icons.x}/>
   </button>
