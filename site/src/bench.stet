@@ -7,6 +7,7 @@ import ./camera { Camera, Dolly }
 import ./casting { Casting }
 import ./controls
 import ./front { Hand }
+import ./handover
 import ./laying
 import ./mold
 import ./notebook_state
@@ -52,7 +53,7 @@ pub fn Bench.step(edit self, canvas: HTMLCanvasElement, is_measuring: Bool) {
   // Measuring never changes the casting.
   claim if is_measuring { identical(@cast, old @cast) }
 
-  if controls.is_student_working {
+  if handover.student == :at_work {
     pose = student.pose(@seed, @cast.steps)
     controls.follow_student(pose.pull)
     @hand = pose.grip()
@@ -66,7 +67,7 @@ pub fn Bench.step(edit self, canvas: HTMLCanvasElement, is_measuring: Bool) {
 }
 
 fn persons_hand(lens: Camera) -> Hand? {
-  match try controls.grip {
+  match try handover.grip {
     :keys(hand) => hand
     :pointer(drag) => {
       place = lens.place_of_drag(drag)

@@ -3,6 +3,7 @@ import shading { Vec2, vec2 }
 import extra/gestures
 import ./camera { Drag }
 import ./front { Hand, fastest_pull, longest_lead, slowest_pull }
+import ./handover
 import ./laying
 import ./melt { Mix }
 import ./mode
@@ -11,44 +12,24 @@ import ./notebook_state
 import ./solid_shader { Look }
 import ./viewpoint
 
-// The student waits this long after the person's last bend before she takes over.
-const student_patience = 20s
-
-// How the person is holding the front.
-pub type Grip = pointer(Drag) | keys(Hand)
-
-pub var grip: Grip? = none
 pub var pull = front.usual_pull
 pub var mix: Mix = melt.even_mix
 pub var is_paused = false
 pub var look = Look.metal
 pub var shows_marks = false
 pub var shows_about = false
-pub var is_student_welcome = true
 
-pub live is_student_working =
-  @is_student_welcome and @grip is none and not keep_student_waiting.running
-
-pub live is_student_waiting = @is_student_welcome and not @is_student_working
-
-action keep_student_waiting() {
-  restart if running
-
-  await sleep(student_patience)
-}
-
-// The button shows whether she's working. So a press sends her home or calls her back at once.
+// The button shows whether she's at work. So a press sends her home or calls her back at once.
 pub fn toggle_student() {
-  @is_student_welcome = not @is_student_working
-  if @grip is some(:keys(_)) { @grip = none }
-  keep_student_waiting.stop()
-  stop_measuring()
+  if handover.student == :at_work { return handover.send_student_home() }
+  if mode.is_measuring { stop_measuring() }
+  handover.call_student_back()
 }
 
 pub fn toggle_measuring() {
   if mode.is_measuring { return stop_measuring() }
-  @is_student_welcome = false
-  @grip = none
+  handover.send_student_home()
+  handover.drop_grip()
   mode.set_measuring(true)
   notebook_state.invite()
 }
@@ -57,11 +38,6 @@ fn stop_measuring() {
   mode.set_measuring(false)
   laying.drop_stroke()
   viewpoint.return_to_front()
-}
-
-pub fn let_go() {
-  if @grip is not none { keep_student_waiting() }
-  @grip = none
 }
 
 pub fn toggle_pause() { @is_paused = not @is_paused }
@@ -90,10 +66,10 @@ pub fn press(event: PointerEvent) {
   if event.button != 0 { return }
   @pointers.press(event)
   is_pinch = @pointers.count() > 1 and event.time_stamp - @last_press_ms <= pinch_ms
-  if not is_pinch { let_go() }
+  if is_pinch { handover.drop_grip() } else { handover.let_go() }
   @last_press_ms = event.time_stamp
   at = position_of(event)
-  @grip = if @pointers.count() == 1 { Grip.pointer(Drag { from: at, to: at }) } else { none }
+  if @pointers.count() == 1 { handover.take_hold(:pointer(Drag { from: at, to: at })) }
 }
 
 // One pointer lays a line. Two move the view instead, and so does another button or Shift.
@@ -107,7 +83,7 @@ fn press_to_measure(event: PointerEvent) {
 }
 
 pub fn move(event: PointerEvent) {
-  if edit @grip is some(:pointer(drag)) { drag.to = position_of(event) }
+  handover.drag_to(position_of(event))
   motion = @pointers.move(event) else return
   if laying.stroke is not none { return laying.extend_stroke(position_of(event, margin: 0)) }
 
@@ -120,13 +96,13 @@ pub fn move(event: PointerEvent) {
 
 pub fn lift(event: PointerEvent) {
   laying.end_stroke(is_click: @pointers.lift(event))
-  let_go()
+  handover.let_go()
 }
 
 pub fn cancel(event: PointerEvent) {
   @pointers.cancel(event)
   laying.drop_stroke()
-  let_go()
+  handover.let_go()
 }
 
 // A drag can leave the window, but the hand stays just inside it.
@@ -145,7 +121,7 @@ const nudge = 32.0
 // the same keys move the view.
 pub fn nudge_hand(right: F64, down: F64) {
   if mode.is_measuring { return viewpoint.move_by(right / 10.0, down / 10.0) }
-  hand = match @grip {
+  hand = match handover.grip {
     some(:pointer(_)) => return
     some(:keys(held)) => held
     none => Hand { y: mold.width / 2.0, lead: 0.0 }
@@ -153,10 +129,10 @@ pub fn nudge_hand(right: F64, down: F64) {
 
   (width, height) = Window.size()
   (along, across) = if height > width { (-down, right) } else { (right, down) }
-  @grip = :keys(Hand {
+  handover.take_hold(:keys(Hand {
     y: (hand.y + across * nudge).clamp(0.0, mold.width),
     lead: (hand.lead + along * nudge).clamp(-longest_lead, longest_lead),
-  })
+  }))
 }
 
 // ## Zooming
@@ -178,7 +154,7 @@ pub live slider = (100.0 * (@pull / slowest_pull).ln() / (fastest_pull / slowest
 // This sends the student home, or she'd take the speed back before the stripes had settled.
 pub fn slide_to(position: Int) {
   @pull = slowest_pull * (fastest_pull / slowest_pull).pow(F64(position.clamp(0, 100)) / 100.0)
-  @is_student_welcome = false
+  handover.send_student_home()
 }
 
 // The slider moves with the student, so the person carries on from whatever pull she was using.

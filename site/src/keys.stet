@@ -2,6 +2,7 @@
 import shading { vec2 }
 import widgets/shortcuts { Command, Listener }
 import ./controls
+import ./handover
 import ./laying
 import ./mode
 import ./solid_shader { Look }
@@ -77,7 +78,7 @@ pub fn press(event: KeyEvent) {
     :hand_left => controls.nudge_hand(-1.0, 0.0)
     :hand_up => controls.nudge_hand(0.0, -1.0)
     :hand_down => controls.nudge_hand(0.0, 1.0)
-    :let_go => controls.let_go()
+    :let_go => handover.let_go()
     :pause => controls.toggle_pause()
     :student => controls.toggle_student()
     :marks => controls.toggle_marks()

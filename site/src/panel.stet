@@ -5,6 +5,7 @@ import ./camera
 import ./casting { Casting }
 import ./controls
 import ./front
+import ./handover
 import ./keepsake
 import ./keys
 import ./locator { Locator }
@@ -31,8 +32,8 @@ pub view Caption(tally: Tally) {
   <header class="caption glass">
     <h1>"Stripes From a Melt"</h1>
     <p class="hint">{hint()}</p>
-    if controls.is_student_waiting {
-      <p class="waiting">"The student will be back 20 s after your last bend."</p>
+    if handover.student == :waiting {
+      <p class="waiting">"The student will be back {handover.student_patience.seconds()} s after your last bend."</p>
     }
     <ul class="tally">
       <li>{tally.stripes.with_noun("stripe")}</li>
@@ -64,8 +65,8 @@ view ScaleBar(microns_per_pixel: F64) {
 fn hint() -> Str {
   if mode.is_measuring { return "To move, drag on the map or use Shift and an arrow." }
   if controls.is_paused { return "Paused." }
-  if controls.is_student_working { return "A student is at work. Press and drag to take over." }
-  if controls.grip is some(:keys(_)) { return "Shift and an arrow moves the hand. Escape lets go." }
+  if handover.student == :at_work { return "A student is at work. Press and drag to take over." }
+  if handover.grip is some(:keys(_)) { return "Shift and an arrow moves the hand. Escape lets go." }
   "Hold in the melt to draw the front out, or in the solid to keep it back."
 }
 
@@ -81,7 +82,7 @@ pub view Toolbar() {
     <Toggle
       label="Let the student work"
       icon={icons.graduation_cap}
-      is_on={controls.is_student_working}
+      is_on={handover.student == :at_work}
       on.toggle={controls.toggle_student()}
     />
     <button
