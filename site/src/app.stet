@@ -15,6 +15,7 @@ import ./notebook_panel { NotebookPanel }
 import ./notebook_state
 import ./panel { Caption, Tally, Toolbar }
 import ./plate { Plate }
+import ./pointer
 import ./seeds { RandomSeeds, Seeds }
 import ./units
 import ./viewpoint
@@ -89,11 +90,11 @@ view Page() {
       role="img"
       aria-label="Stripes of silver and copper freeze from a glowing melt. Hold the pointer down to bend the front toward it, or use Shift and the arrow keys. While measuring, the pointer or T lays a test line."
       on.mount={@screen = element}
-      on.pointerdown={controls.press(event)}
-      on.pointermove={controls.move(event)}
-      on.pointerup={controls.lift(event)}
-      on.pointercancel={controls.cancel(event)}
-      on.wheel.prevent={controls.turn_wheel(event)}
+      on.pointerdown={pointer.press(event)}
+      on.pointermove={pointer.move(event)}
+      on.pointerup={pointer.lift(event)}
+      on.pointercancel={pointer.cancel(event)}
+      on.wheel.prevent={pointer.turn_wheel(event)}
       on.contextmenu={if mode.is_measuring { event.prevent_default() }}
     ></canvas>
     if mode.is_measuring { <div class="reticle"></div> }

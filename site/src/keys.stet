@@ -2,19 +2,21 @@
 import shading { vec2 }
 import widgets/shortcuts { Command, Listener }
 import ./controls
+import ./front { Hand, longest_lead }
 import ./handover
 import ./laying
 import ./mode
+import ./mold
 import ./solid_shader { Look }
 import ./viewpoint
 
 pub type Shortcut =
   | faster
   | slower
-  | hand_right
-  | hand_left
-  | hand_up
-  | hand_down
+  | nudge_right
+  | nudge_left
+  | nudge_up
+  | nudge_down
   | let_go
   | pause
   | student
@@ -33,10 +35,10 @@ pub type Shortcut =
 pub const commands: List<Command<Shortcut>> = [
   Command { id: :faster, label: "Pull faster", keys: "right" },
   Command { id: :slower, label: "Pull slower", keys: "left" },
-  Command { id: :hand_right, label: "Move the hand or the view right", keys: "shift+right" },
-  Command { id: :hand_left, label: "Move the hand or the view left", keys: "shift+left" },
-  Command { id: :hand_up, label: "Move the hand or the view up", keys: "shift+up" },
-  Command { id: :hand_down, label: "Move the hand or the view down", keys: "shift+down" },
+  Command { id: :nudge_right, label: "Move the hand or the view right", keys: "shift+right" },
+  Command { id: :nudge_left, label: "Move the hand or the view left", keys: "shift+left" },
+  Command { id: :nudge_up, label: "Move the hand or the view up", keys: "shift+up" },
+  Command { id: :nudge_down, label: "Move the hand or the view down", keys: "shift+down" },
   Command { id: :let_go, label: "Let go of the front", keys: "escape" },
   Command { id: :pause, label: "Pause or resume", keys: "p" },
   Command { id: :student, label: "Hand over to the student, or take over", keys: "s" },
@@ -74,10 +76,10 @@ pub fn press(event: KeyEvent) {
   match shortcut {
     :faster => controls.slide_to(controls.slider + 5)
     :slower => controls.slide_to(controls.slider - 5)
-    :hand_right => controls.nudge_hand(1.0, 0.0)
-    :hand_left => controls.nudge_hand(-1.0, 0.0)
-    :hand_up => controls.nudge_hand(0.0, -1.0)
-    :hand_down => controls.nudge_hand(0.0, 1.0)
+    :nudge_right => nudge(1.0, 0.0)
+    :nudge_left => nudge(-1.0, 0.0)
+    :nudge_up => nudge(0.0, -1.0)
+    :nudge_down => nudge(0.0, 1.0)
     :let_go => handover.let_go()
     :pause => controls.toggle_pause()
     :student => controls.toggle_student()
@@ -93,4 +95,34 @@ pub fn press(event: KeyEvent) {
     :about => controls.toggle_about()
     :look => controls.choose_look(Look.all[(Int(controls.look) + 1) % Look.all.size])
   }
+}
+
+// ## Shift and an arrow
+
+// The directions are the window's. A key moves the view by a tenth of the window.
+fn nudge(right: F64, down: F64) {
+  if mode.is_measuring {
+    viewpoint.move_by(right / 10.0, down / 10.0)
+  } else {
+    move_hand(right, down)
+  }
+}
+
+// A key moves the hand by this many lanes or columns.
+const hand_step = 32.0
+
+// The hand starts at the middle of the furnace, and stays where it's put until it's let go. A tall
+// window turns the mold.
+fn move_hand(right: F64, down: F64) {
+  hand = match handover.grip {
+    some(:pointer(_)) => return
+    some(:keys(held)) => held
+    none => Hand { y: mold.width / 2.0, lead: 0.0 }
+  }
+
+  (width, height) = Window.size()
+  (along, across) = if height > width { (-down, right) } else { (right, down) }
+  y = (hand.y + across * hand_step).clamp(0.0, mold.width)
+  lead = (hand.lead + along * hand_step).clamp(-longest_lead, longest_lead)
+  handover.take_hold(:keys(Hand { y, lead }))
 }

@@ -33,7 +33,9 @@ pub view Caption(tally: Tally) {
     <h1>"Stripes From a Melt"</h1>
     <p class="hint">{hint()}</p>
     if handover.student == :waiting {
-      <p class="waiting">"The student will be back {handover.student_patience.seconds()} s after your last bend."</p>
+      <p class="waiting">
+        "The student will be back {handover.student_patience.seconds()} s after your last bend."
+      </p>
     }
     <ul class="tally">
       <li>{tally.stripes.with_noun("stripe")}</li>
