@@ -14,6 +14,7 @@ import ./notebook_state
 import ./plate { Plate }
 import ./scene { Scene }
 import ./sight { Sight }
+import ./sliders
 import ./student
 import ./viewpoint
 
@@ -55,13 +56,13 @@ pub fn Bench.step(edit self, canvas: HTMLCanvasElement, is_measuring: Bool) {
 
   if handover.student == :at_work {
     pose = student.pose(@seed, @cast.steps)
-    controls.follow_student(pose.pull)
+    sliders.follow_student(pose.pull)
     @hand = pose.grip()
   } else {
     @hand = persons_hand(@camera(canvas))
   }
 
-  if not (controls.is_paused or is_measuring) { @cast.step(controls.pull, @hand, controls.mix) }
+  if not (controls.is_paused or is_measuring) { @cast.step(sliders.pull, @hand, sliders.mix) }
   viewpoint.limit_zoom(@camera(canvas).zoom_to_fit(F32(@cast.length())))
   @follow_hand()
 }

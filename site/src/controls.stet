@@ -1,15 +1,11 @@
-// What the person at the page has asked for.
-import ./front { fastest_pull, slowest_pull }
+// The toolbar's switches, which keys can also press.
 import ./handover
 import ./laying
-import ./melt { Mix }
 import ./mode
 import ./notebook_state
 import ./solid_shader { Look }
 import ./viewpoint
 
-pub var pull = front.usual_pull
-pub var mix: Mix = melt.even_mix
 pub var is_paused = false
 pub var look = Look.metal
 pub var shows_marks = false
@@ -43,21 +39,3 @@ pub fn toggle_marks() { @shows_marks = not @shows_marks }
 pub fn toggle_about() { @shows_about = not @shows_about }
 
 pub fn choose_look(chosen: Look) { @look = chosen }
-
-// The student has no say in the mix, so this neither disturbs her nor calls her back.
-pub fn choose_mix(chosen: Mix) { @mix = chosen }
-
-// ## The pull
-
-// The slider runs from 0 to 100, and equal moves of it multiply the pull by equal amounts.
-pub live slider = (100.0 * (@pull / slowest_pull).ln() / (fastest_pull / slowest_pull).ln()).round()
-  .to_int_clamped(0, 100)
-
-// This sends the student home, or she'd take the speed back before the stripes had settled.
-pub fn slide_to(position: Int) {
-  @pull = slowest_pull * (fastest_pull / slowest_pull).pow(F64(position.clamp(0, 100)) / 100.0)
-  handover.send_student_home()
-}
-
-// The slider moves with the student, so the person carries on from whatever pull she was using.
-pub fn follow_student(her_pull: F64) { @pull = her_pull }

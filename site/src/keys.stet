@@ -7,6 +7,7 @@ import ./handover
 import ./laying
 import ./mode
 import ./mold
+import ./sliders
 import ./solid_shader { Look }
 import ./viewpoint
 
@@ -59,23 +60,14 @@ pub const measuring_commands: List<Command<Shortcut>> = [
   Command { id: :newest, label: "Go to the front", keys: "end" },
 ]
 
-// The browser moves a slider that has the focus with these keys, unless a shortcut takes them.
-const slider_keys: List<Text> = [
-  "ArrowLeft", "ArrowRight", "ArrowUp", "ArrowDown", "PageUp", "PageDown", "Home", "End",
-]
-
-pub fn keep_for_slider(event: KeyEvent) {
-  if slider_keys.has(event.key) and not event.shift { event.stop_propagation() }
-}
-
 var listener = Listener()
 
 pub fn press(event: KeyEvent) {
   offered = if mode.is_measuring { commands + measuring_commands } else { commands }
   shortcut = @listener.press(event, offered) else return
   match shortcut {
-    :faster => controls.slide_to(controls.slider + 5)
-    :slower => controls.slide_to(controls.slider - 5)
+    :faster => sliders.set_speed(sliders.speed + 5)
+    :slower => sliders.set_speed(sliders.speed - 5)
     :nudge_right => nudge(1.0, 0.0)
     :nudge_left => nudge(-1.0, 0.0)
     :nudge_up => nudge(0.0, -1.0)

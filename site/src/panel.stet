@@ -4,13 +4,11 @@ import extra/zoomable/buttons
 import ./camera
 import ./casting { Casting }
 import ./controls
-import ./front
 import ./handover
 import ./keepsake
-import ./keys
 import ./locator { Locator }
-import ./melt
 import ./mode
+import ./sliders { Sliders }
 import ./solid_shader { Look }
 import ./units
 import ./viewpoint
@@ -133,37 +131,6 @@ pub view Toolbar() {
       is_on={controls.shows_about}
       on.toggle={controls.toggle_about()}
     />
-  </div>
-}
-
-view Sliders() {
-  <div class="sliders">
-    <label class="speed">
-      "Speed"
-      <input
-        type="range"
-        aria-label="Speed"
-        min="0"
-        max="100"
-        value={controls.slider}
-        on.input={controls.slide_to(value)}
-      />
-      <span class="number">"{(controls.pull / front.usual_pull).to_fixed(1)}×"</span>
-    </label>
-    <label class="mix">
-      "Mix"
-      <input
-        type="range"
-        aria-label="Mix"
-        aria-valuetext="{controls.mix}% copper"
-        min={melt.poorest_mix}
-        max={melt.richest_mix}
-        value={controls.mix}
-        on.input={controls.choose_mix(value)}
-        on.keydown={keys.keep_for_slider(event)}
-      />
-      <span class="number">"{controls.mix}%"</span>
-    </label>
   </div>
 }
 
