@@ -1,6 +1,8 @@
 @import "stet/look";
 @palette { color: #f08a3c; gray: warm }
 
+/* The usual look comes first. "Layouts", below, has all that depends on the window's shape. */
+
 html, body { margin: 0; height: 100%; overflow: hidden; background: #0d0a0b; }
 
 /* A swipe that has nothing left to scroll would otherwise go Back, or reload. A dialog usually keeps
@@ -12,7 +14,7 @@ canvas { position: fixed; inset: 0; width: 100%; height: 100%; touch-action: non
 canvas:active { cursor: grabbing; }
 
 /* The caption, the notebook and the toolbar each have a row, so they never overlap. */
-main { position: fixed; inset: 14px; display: grid; grid-template: auto minmax(0, 1fr) auto / 100%; gap: 8px; align-items: start; }
+main { --panel-gap: 8px; position: fixed; inset: 14px; display: grid; grid-template: auto minmax(0, 1fr) auto / 100%; gap: var(--panel-gap); align-items: start; }
 
 .glass {
   position: relative;
@@ -68,6 +70,7 @@ main { position: fixed; inset: 14px; display: grid; grid-template: auto minmax(0
 .sliders input { width: 9rem; height: 24px; margin: 0 0 0 auto; }
 .sliders .number { width: 2.3em; }
 
+/* This is the notebook's panel. It narrows with the window, to stay left of the view's middle. */
 .notes { display: flex; flex-direction: column; gap: 6px; width: clamp(16.5rem, 50vw - 30px, 22rem); max-height: 100%; padding: 8px 10px; font-size: 0.82rem; }
 .notes p { margin: 0; }
 .notes header { display: flex; align-items: center; }
@@ -78,11 +81,13 @@ main { position: fixed; inset: 14px; display: grid; grid-template: auto minmax(0
 
 /* The headings stay in place, and may take three lines, so a row is scrolled to below them. */
 .readings { min-height: 0; overflow: auto; scroll-padding-top: 2.75rem; font-variant-numeric: tabular-nums; }
-[role="tabpanel"] .readings { --edge: 0px; }
 .readings :is(th, td) { height: auto; padding: 1px 3px; font-size: 0.8rem; }
 .readings thead th { white-space: normal; vertical-align: top; font-size: 0.7rem; line-height: 1.2; }
 .readings tr:has(small) > * { padding-bottom: 1.1rem; }
 .readings small { position: absolute; bottom: 2px; left: 8px; white-space: nowrap; color: var(--muted-foreground); }
+
+/* Stet's data table reaches out by --edge on each side, which would make a tab's panel scroll sideways. */
+[role="tabpanel"] .readings { --edge: 0px; }
 
 /* An empty table's usual icon and padding would push its words out of sight. */
 .readings > div:has(> strong) { min-height: 0; padding: 8px; }
@@ -115,39 +120,68 @@ main { position: fixed; inset: 14px; display: grid; grid-template: auto minmax(0
 
 .no-gpu { position: fixed; top: 45%; left: 0; width: 100%; text-align: center; }
 
-/* The notebook keeps to the lower half, which leaves the front and the view's middle clear. */
+/* ## Layouts
+
+A window gets one layout for each of five things. Go down each list, and take the first that fits. No
+block below depends on the order of the others. Sizes are in px, and those that explain a limit are
+for a mouse and three readings.
+
+  The notebook's place   LOWER HALF  in an upright or square window
+                         BESIDE      the caption, up to 480 high
+                         UNDER       the caption
+
+  The notebook's size    TIGHT       up to 389 wide, or 599 high, or both 880 wide and 699 high
+                         TABBED      in an upright or square window, or up to 699 high
+                         ROOMY       with the plot under the table
+
+  The caption's title    HIDDEN      while the notebook shows, up to 519 high, or both 880 wide and 599 high
+                         SHOWN
+
+  The caption's width    SPANNING    up to 600 wide
+                         USUAL
+
+  The toolbar            SMALLEST    up to 389 wide, or both 880 wide and 359 high
+                         SHORT       up to 880 wide
+                         FULL
+
+UNDER, ROOMY, SHOWN, USUAL and FULL are the usual look, and are what a 1280×720 window gets. A 390×800
+phone gets LOWER HALF, TABBED, SHOWN, SPANNING and SHORT.
+
+TIGHT and TABBED both give the table and the plot a tab each. That takes other markup, so the switch to
+ROOMY is `roomy_window`, in notebook_panel.stet. Stet's look also hides the zoom buttons and the lists
+of keys, up to 768 wide.
+
+Why the widths are where they are:
+  880  The FULL toolbar needs 872 for one row, with the margins. A narrower window may give the toolbar
+       a second row, which is why TIGHT and HIDDEN then begin at a greater height.
+  600  It's a round number above any phone's width. The USUAL caption would cover most of that anyway.
+  389  The usual phone is 390 wide. A little below that, a touch screen's SHORT toolbar needs three rows.
+
+The heights are round numbers, with some room for a long refusal. The caption is 202 high, or 128
+without its title, and a toolbar of one row takes 106 with the margins and gaps.
+  699  The ROOMY notebook is 385 high, so it needs 693.
+  599  The TABBED one is 197, and needs 505.
+  519  The TIGHT one is 169, and needs 477.
+  480  Without the title it needs 403, or 439 if the toolbar has two rows.
+  359  The smallest phone is 320 high on its side, which leaves the toolbar room for just one row. */
+
+/* LOWER HALF leaves the front and the view's middle clear. The notebook begins at least --clearance
+   below the middle, which is usually half a fingertip, so that the middle can be tapped. */
 @media (orientation: portrait) {
-  main { grid-template-rows: var(--upper-half, calc(50% + 16px)) minmax(0, 1fr) auto; }
+  main { grid-template-rows: calc(50% + var(--clearance, 24px) - var(--panel-gap)) minmax(0, 1fr) auto; }
   .notes { align-self: end; justify-self: center; width: min(26rem, 100%); }
 }
 
-@media (max-width: 880px) {
-  .sliders input { width: 7rem; }
-  .measure span { position: absolute; clip-path: inset(50%); }
+/* BESIDE keeps the caption and the notebook each to its own half, 12px clear of the view's middle. */
+@media (orientation: landscape) and (height <= 480px) {
+  .caption { grid-area: 1 / 1; }
+  .notes { grid-area: 1 / 1 / 3; justify-self: end; }
+  .notes, .caption:has(~ .notes) { width: min(22rem, 50% - 12px); }
 }
 
-@media (max-width: 600px) {
-  main { inset: 8px; }
-  .caption { width: calc(100vw - 16px); padding: 6px 12px 8px; }
-  .caption h1 { font-size: 1.1rem; }
-  .hint, .waiting { margin-bottom: 2px; }
-  .tools { gap: 2px 4px; padding-block: 3px; }
-  .ledger table { font-size: 0.72rem; }
-}
-
-/* The toolbar needs at most two rows on the narrowest phones, whichever way up they are. */
-@media (max-width: 389px), (max-width: 880px) and (max-height: 359px) {
-  main { inset: 8px; }
-  .tools { gap: 2px; padding: 3px; }
-  .tools button { --control-height: 2.25rem; }
-  .segmented > * { padding-inline: 0.4em; font-size: 0.8rem; }
-  .sliders label { gap: 4px; }
-  .sliders input { width: 5rem; }
-}
-
-/* A small window gets a tighter notebook, which has room for a refusal and a whole row. */
-@media (max-width: 389px), (max-height: 599px), (max-width: 880px) and (max-height: 699px) {
-  main { --upper-half: calc(50% + 4px); }
+/* TIGHT has room for a refusal and a whole row. It only clears the diamond at the view's middle. */
+@media (width <= 389px), (height <= 599px), (width <= 880px) and (height <= 699px) {
+  main { --clearance: 12px; }
   .notes { gap: 2px; padding: 3px 4px 6px; font-size: 0.75rem; line-height: 1.25; }
   .notes button { --control-height: 1.75rem; }
   .notes [role="tab"] { height: 1.75rem; }
@@ -158,18 +192,47 @@ main { position: fixed; inset: 14px; display: grid; grid-template: auto minmax(0
   .readings small { bottom: 0; }
 }
 
-/* The title and the hint give way to the notebook. */
-@media (max-height: 519px), (max-width: 880px) and (max-height: 599px) {
+/* HIDDEN gives the room of the title and the hint to the notebook. A screen reader still has them. */
+@media (height <= 519px), (width <= 880px) and (height <= 599px) {
   .caption:has(~ .notes) { padding: 6px 10px; line-height: 1.25; }
   .caption:has(~ .notes) :is(h1, .hint) { position: absolute; clip-path: inset(50%); }
 }
 
-/* In a low window the notebook is beside the caption, and each keeps to its own half. */
-@media (orientation: landscape) and (max-height: 480px) {
-  .caption { grid-area: 1 / 1; }
-  .notes { grid-area: 1 / 1 / 3; justify-self: end; }
-  .notes, .caption:has(~ .notes) { width: min(22rem, 50% - 12px); }
+/* SPANNING takes the window's whole width, with narrow margins. It makes the ledger fit too. While the
+   notebook shows, BESIDE's width and HIDDEN's padding win, since their selector is more specific. */
+@media (width <= 600px) {
+  main { inset: 8px; }
+  .caption { width: calc(100vw - 16px); padding: 6px 12px 8px; }
+  .caption h1 { font-size: 1.1rem; }
+  .hint, .waiting { margin-bottom: 2px; }
+  .ledger table { font-size: 0.72rem; }
 }
+
+/* SHORT and SMALLEST both show Measure's icon without its word. */
+@media (width <= 880px) {
+  .measure span { position: absolute; clip-path: inset(50%); }
+}
+
+/* SHORT has shorter sliders, and it closes up under a SPANNING caption. */
+@media (389px < width <= 880px) and (height > 359px) {
+  .sliders input { width: 7rem; }
+
+  @media (width <= 600px) {
+    .tools { gap: 2px 4px; padding-block: 3px; }
+  }
+}
+
+/* SMALLEST needs at most two rows on the narrowest phones, whichever way up they are. */
+@media (width <= 389px), (width <= 880px) and (height <= 359px) {
+  main { inset: 8px; }
+  .tools { gap: 2px; padding: 3px; }
+  .tools button { --control-height: 2.25rem; }
+  .segmented > * { padding-inline: 0.4em; font-size: 0.8rem; }
+  .sliders label { gap: 4px; }
+  .sliders input { width: 5rem; }
+}
+
+/* ## High contrast */
 
 /* A high-contrast theme recolors the panels but not a drawing, and takes gradients away. */
 @media (forced-colors: active) {

@@ -14,7 +14,8 @@ table Leaf | label: Str {
   plot     | "Plot"
 }
 
-// Any other window shows the table or the plot, and not both.
+// This is the ROOMY layout, which style.css lists with the others. Any other window shows the table
+// or the plot, and not both.
 const roomy_window = "(orientation: landscape) and (min-height: 700px)"
 
 pub view NotebookPanel() {
