@@ -1,7 +1,9 @@
 // The three-speed experiment, from setting Speed to the plot and the CSV.
 import test_tabs { BrowserTab, becomes_true, css }
 import ../seeds { Seeds }
-import ../test_helpers/driving { KnownSeed, click_at, open_page, pass_time, pass_unseen }
+import ../test_helpers/driving {
+  KnownSeed, click_at, open_desktop, open_page, pass_time, pass_unseen,
+}
 import ../test_helpers/pixels { color, is_chosen_line }
 import ../test_helpers/readouts { number_in, points_of, rows_of }
 import ../test_helpers/twin
@@ -93,4 +95,25 @@ test "the experiment in How it works measures the speeds that were set, with no 
   }
 
   expect_plot_of_three(tab)
+}
+
+test "the experiment in README.md runs as it's shown, and reads within the ranges that it gives" {
+  set_time_limit(3600s)
+  tab = open_desktop()
+  for (arrow, presses, shown, time, speeds, spacings) in [
+    ("left", 20, "0.3×", 120s, (0.94, 0.99), (1.86, 2.33)),
+    ("right", 10, "0.9×", 60s, (2.82, 2.82), (1.2, 1.48)),
+    ("right", 6, "1.8×", 30s, (5.46, 5.46), (0.99, 1.16)),
+  ] {
+    for _ in 0..presses { tab.press(arrow) }
+    expect tab.texts(css(".speed .number")) == [shown]
+    pass_unseen(tab, time)
+    for key in ["r", "t", "r"] { tab.press(key) }
+    row = rows_of(tab).last() else panic("there's no reading")
+    expect spacings.0 <= number_in(row[3]) <= spacings.1
+    expect speeds.0 <= number_in(row[4]) <= speeds.1
+  }
+
+  slope = tab.texts(css(".plot span.fit"))[0]
+  expect 0.3 <= number_in(slope.replace("Slope −", "")) <= 0.46
 }
