@@ -19,7 +19,7 @@ const sliver_width = ticks_per_lane / 6
 
 // A stripe that's narrower than this is thin. It can fall between two lanes' middles, and so go
 // unrecorded in the strip.
-const lane_width = ticks_per_lane
+const surely_recorded_width = ticks_per_lane
 
 // A starving stripe splits once it's this wide.
 const splitting_width = 3 * ticks_per_lane
@@ -39,7 +39,7 @@ const hunger_after_join = 0.7
 // many ticks it has grown since it was last a lane wide.
 pub data Stripe { solid: Solid, width: Size, hunger: F64, vigor: F64, thin_for: Int = 0 }
 
-pub fn Stripe.is_thin(self) -> Bool { @width < lane_width }
+pub fn Stripe.is_thin(self) -> Bool { @width < surely_recorded_width }
 
 pub fn Stripe.is_overdue(self) -> Bool { @is_thin() and @thin_for > growth_allowed_while_thin }
 
